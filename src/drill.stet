@@ -1,0 +1,60 @@
+// A drill is a show's formations. One may break the rules, as a draft can.
+import json { Json }
+import ./field { Point, Steps }
+
+// The id of a student's account.
+pub type Student = Int
+
+pub const max_marchers = 1000
+pub const max_formations = 200
+
+pub type Name = Text where 1 <= it.char_count() <= 100
+pub type Counts = Int where 0 <= it <= 10_000
+pub type Stride = Steps where 0 < it <= 100
+
+pub data Drill is Json {
+  max_stride: Stride,  // in steps for each count
+  marchers: List<Student>,
+  formations: List<Formation>,
+}
+  where marchers.size <= max_marchers and 1 <= formations.size <= max_formations,
+    "must have at most 1000 marchers, and 1 to 200 formations"
+
+// `counts` and `follows` describe the move into this formation from the one before.
+pub data Formation is Json {
+  name: Name,
+  counts: Counts,
+  lines: List<Line>,
+  follows: List<Follow> = [],
+}
+
+pub data Follow is Json { follower: Student, leader: Student }
+
+// The places are evenly spaced from `from` to `to`. One that holds none is a gap.
+pub data Line is Json { from: Point, to: Point, places: List<Student?> }
+  where 1 <= places.size <= max_marchers and (places.size > 1 or from == to),
+    "must have 2 to 1000 places, or one place and the same `from` and `to`"
+
+pub data Spot { student: Student, at: Point }
+
+pub fn Line.point(self, place: Size) -> Point {
+  require place < @places.size
+  claim if place == 0 { result == @from }
+  claim if place == @places.size - 1 { result == @to }
+
+  if @places.size == 1 { @from } else { field.between(@from, @to, place, @places.size - 1) }
+}
+
+// Returns the line's marchers in order, without its gaps.
+pub fn Line.marchers(self) -> List<Student> { @places.filter_map(place => place) }
+
+pub fn Line.spots(self) -> List<Spot> {
+  var spots = List<Spot>()
+  for place, holder in @places {
+    if holder is some(student) { spots.push(Spot { student, at: @point(place) }) }
+  }
+
+  spots
+}
+
+pub fn Formation.spots(self) -> List<Spot> { @lines.flat_map(line => line.spots()) }

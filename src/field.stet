@@ -1,0 +1,57 @@
+// The field's grid. Lengths are in marching steps, and the arithmetic is exact.
+import json { Json }
+
+pub type Steps = Decimal(2)
+
+// A Steps counts in hundredths, and the grid has a point every quarter of a step.
+const grid_units = 25
+
+pub type Coordinate = Steps where -1000 <= it <= 1000, "must be -1000 to 1000"
+
+pub data Point is Json { x: Coordinate, y: Coordinate }
+  where x.units % grid_units == 0 and y.units % grid_units == 0, "must be on the quarter-step grid"
+
+pub type Intervals = Int where 1 <= it <= 10_000
+
+// Returns the grid point that's nearest to `index / intervals` of the way from `from` to `to`.
+pub fn between(from: Point, to: Point, index: Size, intervals: Intervals) -> Point {
+  require index <= intervals
+  claim if index == 0 { result == from }
+  claim if index == intervals { result == to }
+
+  Point {
+    x: Steps.units(
+      interpolate(from.x.units / grid_units, to.x.units / grid_units, index, intervals) * grid_units
+    ),
+    y: Steps.units(
+      interpolate(from.y.units / grid_units, to.y.units / grid_units, index, intervals) * grid_units
+    ),
+  }
+}
+
+type GridLine = Int where -4000 <= it <= 4000
+
+// A tie rounds up, so a line has the same spots whichever end it's drawn from.
+fn interpolate(from: GridLine, to: GridLine, index: Size, intervals: Intervals) -> GridLine {
+  require index <= intervals
+  claim 2 * (result * intervals - (from * (intervals - index) + to * index)).abs() <= intervals
+
+  from + (2 * (to - from) * index + intervals).floor_div(2 * intervals)
+}
+
+// Returns the straight distance, rounded up to a hundredth of a step.
+pub fn distance(a: Point, b: Point) -> Steps {
+  claim result >= 0 and result.units * result.units >= squared_distance(a, b)
+  claim result == 0 or (result.units - 1) * (result.units - 1) < squared_distance(a, b)
+
+  (across, along) = (a.x.units - b.x.units, a.y.units - b.y.units)
+  square = across * across + along * along
+  root = square.isqrt()
+  Steps.units(if root * root == square { root } else { root + 1 })
+}
+
+// Pythagoras, in hundredths of a step.
+pub spec fn squared_distance(a: Point, b: Point) -> Int {
+  (a.x.units - b.x.units) * (a.x.units - b.x.units)
+    + (a.y.units - b.y.units) * (a.y.units - b.y.units)
+}

@@ -1,0 +1,19 @@
+// Short ways to write a drill in a test.
+import ./drill { Counts, Drill, Follow, Formation, Line, Student }
+import ./field { Coordinate, Point }
+
+pub fn at(x: Coordinate, y: Coordinate) -> Point { Point { x, y } }
+
+// A line from x = 0 to x = `length`. A 0 among the places stands for a gap.
+pub fn rank(y: Coordinate, length: Coordinate, places: [Student]) -> Line {
+  Line { from: at(0, y), to: at(length, y), places: places.map(id => if id == 0 { none } else { some(id) }) }
+}
+
+// Each pair is a follower and a leader.
+pub fn notes(pairs: [(Student, Student)]) -> List<Follow> {
+  pairs.map(((follower, leader)) => Follow { follower, leader })
+}
+
+pub fn formation(name: Str, counts: Counts, lines: [Line]) -> Formation {
+  Formation { name, counts, lines }
+}
