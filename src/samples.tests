@@ -17,3 +17,16 @@ pub fn notes(pairs: [(Student, Student)]) -> List<Follow> {
 pub fn formation(name: Str, counts: Counts, lines: [Line]) -> Formation {
   Formation { name, counts, lines }
 }
+
+// Marchers 1 to 4 step forward by 4 in each 8 counts, and may go as far as 8.
+pub fn parade() -> Drill {
+  Drill {
+    max_stride: 1,
+    marchers: [1, 2, 3, 4],
+    formations: [
+      formation("Opener", 0, [rank(0, 6, [1, 2, 3, 4])]),
+      Formation { ..formation("Ballad", 8, [rank(4, 6, [1, 2, 3, 4])]), follows: notes([(2, 1), (3, 2), (4, 3)]) },
+      formation("Closer", 8, [rank(8, 6, [1, 2, 3, 4])]),
+    ],
+  }
+}

@@ -1,0 +1,194 @@
+// The rules that a drill has to keep. Each is stated once for the prover, and once as a search for
+// what breaks it.
+import json { Json }
+import ./drill { Counts, Drill, Follow, Formation, Spot, Stride, Student }
+import ./field { Point, Steps }
+
+// ## What the rules say
+
+pub spec fn keeps_rules(drill: Drill) -> Bool {
+  drill.marchers.all_distinct(student => student)
+    and drill.formations.all_distinct(formation => formation.name)
+    and every formation in drill.formations { can_be_formed(formation, drill.marchers) }
+    and every i in 1..drill.formations.size {
+      is_within_stride(
+        drill.formations[i - 1].spots(),
+        drill.formations[i].spots(),
+        drill.formations[i].counts,
+        drill.max_stride,
+      )
+    }
+}
+
+spec fn can_be_formed(formation: Formation, marchers: [Student]) -> Bool {
+  has_one_spot_each(formation.spots(), marchers)
+    and shares_no_spot(formation.spots())
+    and can_be_followed(formation.follows, marchers)
+}
+
+spec fn has_one_spot_each(spots: [Spot], marchers: [Student]) -> Bool {
+  spots.all_distinct(spot => spot.student)
+    and every spot in spots { marchers.has(spot.student) }
+    and every student in marchers {
+      any spot in spots { spot.student == student }
+    }
+}
+
+spec fn shares_no_spot(spots: [Spot]) -> Bool { spots.all_distinct(spot => spot.at) }
+
+spec fn can_be_followed(follows: [Follow], marchers: [Student]) -> Bool {
+  follows.all_distinct(note => note.follower) and every note in follows {
+    note.follower != note.leader and marchers.has(note.follower) and marchers.has(note.leader)
+  }
+}
+
+spec fn is_within_stride(starts: [Spot], ends: [Spot], counts: Int, max_stride: Stride) -> Bool {
+  every start in starts {
+    every end in ends {
+      if start.student == end.student { is_in_reach(start.at, end.at, counts, max_stride) }
+    }
+  }
+}
+
+spec fn is_in_reach(from: Point, to: Point, counts: Int, max_stride: Stride) -> Bool {
+  reach = counts * max_stride.units
+  field.squared_distance(from, to) <= reach * reach
+}
+
+// ## Checking a drill
+
+// A drill that keeps the rules. Only one of these can be saved.
+pub type Sound { pub readonly drill: Drill }
+  claim keeps_rules(@drill)
+
+pub data Refusal { problems: List<Problem> }
+
+// `formation` is none if the fault is in the whole drill.
+pub data Problem is Json { formation: Text?, fault: Fault }
+
+pub type Fault =
+  | listed_twice(Who)
+  | name_used_twice
+  | no_spot(Who)
+  | two_spots(Who)
+  | not_marching(Who)
+  | shared_spot(Point)
+  | two_leaders(Who)
+  | bad_note(Follow)
+  | too_far(Move)
+
+pub Fault is Json { tag = :member("problem") }
+
+pub data Who { student: Student }
+
+// A move into the problem's formation.
+pub data Move { student: Student, from: Point, to: Point, steps: Steps, allowed: Steps }
+
+pub fn approve(take drill: Drill) -> Sound {
+  claim succeeds == keeps_rules(old drill)
+  claim if succeeds { result.drill == old drill }
+
+  problems = find_problems(drill)
+  if not problems.is_empty() { fail Refusal { problems } }
+  Sound { drill }
+}
+
+fn find_problems(drill: Drill) -> List<Problem> {
+  claim result.is_empty() == keeps_rules(drill)
+
+  listed_twice = repeats(drill.marchers)
+    .map(student => Problem { formation: none, fault: :listed_twice(Who { student }) })
+  named_twice = repeats(drill.formations.map(formation => formation.name))
+    .map(name => Problem { formation: name, fault: :name_used_twice })
+  var problems = listed_twice + named_twice
+  for i, formation in drill.formations {
+    spots = formation.spots()
+    var faults = casting_faults(spots, drill.marchers)
+      + shared_spots(spots)
+      + note_faults(formation.follows, drill.marchers)
+    if i > 0 {
+      faults += long_moves(
+        drill.formations[i - 1].spots(),
+        spots,
+        formation.counts,
+        drill.max_stride,
+      )
+    }
+
+    problems += faults.map(fault => Problem { formation: formation.name, fault })
+  }
+
+  problems
+}
+
+fn casting_faults(spots: [Spot], marchers: [Student]) -> List<Fault> {
+  claim result.is_empty() == has_one_spot_each(spots, marchers)
+
+  placed = spots.map(spot => spot.student)
+  repeats(placed).map(student => Fault.two_spots(Who { student }))
+    + missing_from(marchers, placed).map(student => Fault.not_marching(Who { student }))
+    + missing_from(placed, marchers).map(student => Fault.no_spot(Who { student }))
+}
+
+fn shared_spots(spots: [Spot]) -> List<Fault> {
+  claim result.is_empty() == shares_no_spot(spots)
+
+  repeats(spots.map(spot => spot.at)).map(point => Fault.shared_spot(point))
+}
+
+fn note_faults(follows: [Follow], marchers: [Student]) -> List<Fault> {
+  claim result.is_empty() == can_be_followed(follows, marchers)
+
+  marching = Set.of(marchers)
+  bad_notes = follows.filter(note => {
+    note.follower == note.leader or not marching.has(note.follower) or not marching.has(note.leader)
+  })
+
+  repeats(follows.map(note => note.follower)).map(student => Fault.two_leaders(Who { student }))
+    + bad_notes.map(note => Fault.bad_note(note))
+}
+
+fn long_moves(starts: [Spot], ends: [Spot], counts: Counts, max_stride: Stride) -> List<Fault> {
+  claim if starts.all_distinct(spot => spot.student) {
+    result.is_empty() == is_within_stride(starts, ends, counts, max_stride)
+  }
+
+  start_of = Map.of(starts, spot => (spot.student, spot.at))
+  ends.filter_map(end => {
+    from = try start_of.get(end.student)  // If there's none, it's the earlier formation's fault.
+    long_move(end.student, from, end.at, counts, max_stride)
+  })
+}
+
+fn long_move(
+  student: Student,
+  from: Point,
+  to: Point,
+  counts: Counts,
+  max_stride: Stride,
+) -> Fault? {
+  claim (result is none) == is_in_reach(from, to, counts, max_stride)
+
+  steps = field.distance(from, to)
+  allowed: Steps = max_stride * counts
+  if steps > allowed { :too_far(Move { student, from, to, steps, allowed }) } else { none }
+}
+
+// Returns each item that's the same as an earlier one.
+fn repeats<T: Key + Copy>(items: [T]) -> List<T> {
+  claim result.is_empty() == items.all_distinct(item => item)
+
+  var seen = Set<T>(), repeated = List<T>()
+  for item in items {
+    if not seen.add(item) { repeated.push(item) }
+  }
+
+  repeated
+}
+
+fn missing_from(present: [Student], wanted: [Student]) -> List<Student> {
+  claim result.is_empty() == every student in wanted { present.has(student) }
+
+  found = Set.of(present)
+  wanted.filter(student => not found.has(student))
+}

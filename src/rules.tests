@@ -1,0 +1,64 @@
+import ./samples { at, notes, parade, rank }
+
+fn faults_in_ballad(change: fn(edit Formation)) -> List<Fault> {
+  var draft = parade()
+  change(edit draft.formations[1])
+  problems = find_problems(draft)
+  expect problems.all(problem => problem.formation == "Ballad")
+  problems.map(problem => problem.fault)
+}
+
+expect approve(parade()).drill == parade()
+
+test "every marcher needs exactly one spot, and nobody else may have one" {
+  expect faults_in_ballad(ballad => ballad.lines[0].places[1] = none)
+    == [:no_spot(Who { student: 2 })]
+  expect faults_in_ballad(ballad => ballad.lines.push(rank(5, 0, [2])))
+    == [:two_spots(Who { student: 2 })]
+  expect faults_in_ballad(ballad => ballad.lines.push(rank(5, 0, [9])))
+    == [:not_marching(Who { student: 9 })]
+}
+
+test "lines may cross at a gap, but not at a marcher" {
+  expect faults_in_ballad(ballad => ballad.lines.push(rank(4, 0, [0]))) == []
+  expect faults_in_ballad(ballad => ballad.lines = [rank(4, 6, [1, 2]), rank(4, 4, [3, 4])])
+    == [:shared_spot(at(0, 4))]
+}
+
+test "a line can be too short to give each marcher a grid point" {
+  expect faults_in_ballad(ballad => ballad.lines = [rank(4, 0.5, [1, 2, 3, 4])])
+    == [:shared_spot(at(0.25, 4))]
+}
+
+test "a note names two different marchers, and a ring of followers is allowed" {
+  expect faults_in_ballad(ballad => ballad.follows += notes([(1, 4)])) == []
+  expect faults_in_ballad(ballad => ballad.follows += notes([(4, 1)]))
+    == [:two_leaders(Who { student: 4 })]
+
+  bad = notes([each((1, 1), (1, 9), (9, 1))])
+  expect faults_in_ballad(ballad => ballad.follows += bad) == [:bad_note(bad[0])]
+}
+
+test "a move may reach the stride limit, but not pass it" {
+  expect faults_in_ballad(ballad => ballad.counts = 4) == []
+  expect faults_in_ballad(ballad => ballad.counts = 0).size == 4
+
+  faults = faults_in_ballad(ballad => {
+    ballad.counts = 4
+    ballad.lines[0].to = at(6.25, 4)
+  })
+
+  expect faults.last()
+    == :too_far(Move { student: 4, from: at(6, 0), to: at(6.25, 4), steps: 4.01, allowed: 4 })
+}
+
+test "marchers and formations' names aren't repeated" {
+  var draft = parade()
+  draft.marchers.push(4)
+  draft.formations[2].name = "Opener"
+  expect find_problems(draft) == [
+    Problem { formation: none, fault: :listed_twice(Who { student: 4 }) },
+    Problem { formation: "Opener", fault: :name_used_twice },
+  ]
+  expect approve(draft) fails Refusal { .. }
+}
