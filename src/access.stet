@@ -36,6 +36,10 @@ pub fn sign_in(request: http.SignInRequest, admin_token: keys.Key) -> auth.SignI
   })
 }
 
+pub fn account_id(caller_id: Str) -> Int {
+  caller_id.to_int() else panic("sign_in gives an account's number as the id")
+}
+
 // ## Tables
 
 pub type Accounts {}
@@ -48,8 +52,13 @@ Accounts is tables.OfMember {
 pub type Shows {}
 Shows is tables.Shared { name = "show" }
 
+pub type Revisions {}
+Revisions is tables.Shared { name = "revision" }
+
 pub fn accounts(staff: Staff<Text>) -> sql.Writable<Accounts, sql.Everyone> {
   Accounts.whole().for_staff(staff)
 }
 
 pub fn shows(_: Staff<Text>) -> sql.Writable<Shows, sql.Everyone> { Shows.rows() }
+
+pub fn revisions(_: Staff<Text>) -> sql.Writable<Revisions, sql.Everyone> { Revisions.rows() }

@@ -25,5 +25,19 @@ pub Migrations is db.Schema {
         """,
     ),
     db.step("create_show", "create table show (id bigserial primary key, title text not null)"),
+    db.step(
+      "create_revision",
+      """
+        alter table show add column revision bigint not null;
+        create table revision (
+          show_id bigint not null references show,
+          number bigint not null,
+          kind text not null,
+          made_by bigint not null references account,
+          made_at timestamptz not null default now(),
+          drill jsonb not null,
+          primary key (show_id, number))
+        """,
+    ),
   ]
 }

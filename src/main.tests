@@ -7,6 +7,8 @@ import server/scenarios {
   Reply, TestClient, anonymous, as_user, becomes_true, day, kill, start, wait,
 }
 import server/test_db
+import ./drill { Drill }
+import ./samples
 
 with scenarios
 
@@ -47,5 +49,82 @@ test "only staff list the shows" {
     expect admin().get("/shows").int_at("items.size") == 0
     expect signed_in(add_student("Ann")).get("/shows").status() == 403
     expect anonymous().get("/shows").status() == 401
+  })
+}
+
+// The admin's account is 1, so these are students 2 to 7.
+fn add_band() {
+  for name in ["Ann", "Bo", "Cy", "Di", "Ed", "Flo"] { _ = add_student(name) }
+}
+
+// Students 2 to 5 step forward by 4 twice, and may go as far as 8 each time.
+fn parade() -> Drill {
+  var draft = samples.parade()
+  draft.marchers = [2, 3, 4, 5]
+  for edit formation in draft.formations { formation.lines[0].places = [2, 3, 4, 5] }
+  draft.formations[1].follows = samples.notes([(3, 2), (4, 3), (5, 4)])
+  draft
+}
+
+fn add_show(draft: Drill) -> Reply {
+  admin().post("/shows", json.object().put("title", "Fall").put("drill", draft).finish())
+}
+
+fn redraw(based_on: Int, draft: Drill) -> Reply {
+  admin()
+    .put("/shows/1/drill", json.object().put("based_on", based_on).put("drill", draft).finish())
+}
+
+fn with_parade(scene: fn()) {
+  with_server(() => {
+    add_band()
+    expect add_show(parade()).status() == 201
+    scene()
+  })
+}
+
+fn stored_drill() -> Drill { json.decode<Drill>(admin().get("/shows/1").json_at("drill")) }
+
+test "a show outlasts a restart, and each revision is kept" {
+  with_parade(() => {
+    wider = Drill { ..parade(), max_stride: 1.25 }
+    expect redraw(1, wider).int_at("revision") == 2
+    kill()
+    start([])
+    expect stored_drill() == wider and admin().get("/shows").int_at("items.0.revision") == 2
+    expect json.decode<Drill>(admin().get("/shows/1?revision=1").json_at("drill")) == parade()
+    expect admin().get("/shows/1/revisions").int_at("items.size") == 2
+    for path in ["/shows/2", "/shows/2/revisions", "/shows/1?revision=3"] {
+      expect admin().get(path).status() == 404
+    }
+  })
+}
+
+test "a drill that breaks a rule is refused with its problems, and isn't saved" {
+  with_parade(() => {
+    slow = Drill { ..parade(), max_stride: 0.49 }
+    for refused in [add_show(slow), redraw(1, slow)] {
+      expect refused.status() == 422 and refused.int_at("problem_count") == 8
+      expect refused.text_at("problems.0.formation") == "Ballad"
+      expect refused.text_at("problems.0.fault.problem") == "too_far"
+    }
+
+    expect admin().get("/shows").int_at("items.size") == 1 and stored_drill() == parade()
+  })
+}
+
+test "only students march" {
+  with_parade(() => {
+    id = each(1, 99)
+    solo = samples.formation("Solo", 0, [samples.rank(0, 0, [id])])
+    refused = add_show(Drill { max_stride: 1, marchers: [id], formations: [solo] })
+    expect refused.status() == 422 and refused.text_at("code") == "not_a_student"
+  })
+}
+
+test "a change to an old revision is refused" {
+  with_parade(() => {
+    expect redraw(1, parade()).status() == 200
+    expect redraw(each(1, 3), parade()).text_at("code") == "stale_revision"
   })
 }

@@ -6,7 +6,11 @@ pub fn at(x: Coordinate, y: Coordinate) -> Point { Point { x, y } }
 
 // A line from x = 0 to x = `length`. A 0 among the places stands for a gap.
 pub fn rank(y: Coordinate, length: Coordinate, places: [Student]) -> Line {
-  Line { from: at(0, y), to: at(length, y), places: places.map(id => if id == 0 { none } else { some(id) }) }
+  Line {
+    from: at(0, y),
+    to: at(length, y),
+    places: places.map(id => if id == 0 { none } else { some(id) }),
+  }
 }
 
 // Each pair is a follower and a leader.
@@ -25,7 +29,10 @@ pub fn parade() -> Drill {
     marchers: [1, 2, 3, 4],
     formations: [
       formation("Opener", 0, [rank(0, 6, [1, 2, 3, 4])]),
-      Formation { ..formation("Ballad", 8, [rank(4, 6, [1, 2, 3, 4])]), follows: notes([(2, 1), (3, 2), (4, 3)]) },
+      Formation {
+        ..formation("Ballad", 8, [rank(4, 6, [1, 2, 3, 4])]),
+        follows: notes([(2, 1), (3, 2), (4, 3)]),
+      },
       formation("Closer", 8, [rank(8, 6, [1, 2, 3, 4])]),
     ],
   }

@@ -1,16 +1,57 @@
 // The routes by which staff store and read shows.
 import json { Json }
-import sql { Row }
-import server/db { Page }
-import server/http { Staff }
+import server/db { Page, Tx }
+import server/http { Created, Staff }
 import server/owned
 import server/verbs { Verbs }
 import ./access
+import ./drill { Drill, Name }
+import ./revisions { Revision, Saved, Show }
 
-pub fn add_routes(edit router: http.Router<Text>) { router.read("GET /shows", list_shows) }
+pub fn add_routes(edit router: http.Router<Text>) {
+  router.read("GET /shows", list_shows)
+  router.query("GET /shows/:id", get_show)
+  router.query("GET /shows/:id/revisions", list_revisions)
+  router.with(http.Options { max_body: 32 << 20 }, group => {
+    group.change("POST /shows", add_show)
+    group.change("PUT /shows/:id/drill", redraw)
+  })
+}
 
-data Show is Json, Row { id: Int, title: Text }
+type Paging = owned.Wanted<100>
 
-fn list_shows(staff: Staff<Text>, paging: owned.Wanted<100>) -> Page<Show> {
+fn list_shows(staff: Staff<Text>, paging: Paging) -> Page<Show> {
   db.page<Show>(access.shows(staff), "id", paging.page())
+}
+
+// Left out, it's the latest.
+data Wanted is http.Query { revision: Int? = none }
+data ShowWithDrill is Json { id: Int, title: Text, revision: Int, drill: Drill }
+
+fn get_show(staff: Staff<Text>, edit tx: Tx, id: Int, wanted: Wanted) -> ShowWithDrill {
+  show = revisions.find_show(edit tx, staff, id)
+  revision = wanted.revision else show.revision
+  ShowWithDrill {
+    id,
+    title: show.title,
+    revision,
+    drill: revisions.load(edit tx, staff, id, revision),
+  }
+}
+
+fn list_revisions(staff: Staff<Text>, edit tx: Tx, id: Int, paging: Paging) -> Page<Revision> {
+  show = revisions.find_show(edit tx, staff, id)
+  revisions.history(edit tx, staff, show, paging.page())
+}
+
+data NewShow is Json { title: Name, drill: Drill }
+
+fn add_show(staff: Staff<Text>, edit tx: Tx, new: NewShow) -> Created<Saved> {
+  Created(revisions.create(edit tx, staff, new.title, new.drill))
+}
+
+data Redrawing is Json { based_on: Int, drill: Drill }
+
+fn redraw(staff: Staff<Text>, edit tx: Tx, id: Int, redrawing: Redrawing) -> Saved {
+  revisions.revise(edit tx, staff, id, redrawing.based_on, :drawn, draft => draft = redrawing.drill)
 }

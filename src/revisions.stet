@@ -1,0 +1,99 @@
+// A show's drill is kept as a series of revisions, which are never altered. Every change to a drill
+// goes through here, in one transaction.
+import error
+import json { Json }
+import sql { Row }
+import server/db { Page, Tx }
+import server/http { Staff }
+import server/row
+import ./access { Role }
+import ./drill { Drill, Name, Student }
+import ./refusals
+import ./rules { Refusal, Sound }
+
+// `revision` is the number of the latest one.
+pub data Show is Json, Row { id: Int, title: Text, revision: Int }
+
+pub type Kind = drawn
+pub Kind is Json
+pub Kind is Row
+
+pub data Revision is Json, Row { number: Int, kind: Kind, made_by: Int, made_at: Moment }
+pub data Saved is Json { show: Int, revision: Int }
+
+pub fn find_show(edit tx: Tx, staff: Staff<Text>, id: Int) -> Show {
+  error.found(tx.find<Show>(access.shows(staff), id))
+}
+
+// Changes to one show take turns, by each taking this lock first.
+pub fn lock_show(edit tx: Tx, staff: Staff<Text>, id: Int) -> Show {
+  error.found(tx.find_for_update<Show>(access.shows(staff), id))
+}
+
+pub fn load(edit tx: Tx, staff: Staff<Text>, show_id: Int, number: Int) -> Drill {
+  error.found(tx.one<json.AsText<Drill>>("""
+    select drill from {access.revisions(staff)} where show_id = {show_id} and number = {number}
+    """)).value
+}
+
+pub fn history(
+  edit tx: Tx,
+  staff: Staff<Text>,
+  show: Show,
+  wanted: db.PageRequest,
+) -> Page<Revision> {
+  tx.page<Revision>(access.revisions(staff).where("show_id = {show.id}"), "number", wanted)
+}
+
+pub fn create(edit tx: Tx, staff: Staff<Text>, title: Name, take draft: Drill) -> Saved {
+  sound = rules.approve(draft) catch refusal { fail refusals.to_error(refusal) }
+  show = row.required(tx.execute_one<Show>("""
+    insert into {access.shows(staff)} (title, revision) values ({title}, 0) returning *
+    """))
+  save(edit tx, staff, show, :drawn, sound)
+}
+
+// Saves what `change` makes of the latest drill, if that's still revision `based_on`.
+pub fn revise(
+  edit tx: Tx,
+  staff: Staff<Text>,
+  show_id: Int,
+  based_on: Int,
+  kind: Kind,
+  change: pure fn(edit Drill) fails Refusal,
+) -> Saved {
+  show = lock_show(edit tx, staff, show_id)
+  if show.revision != based_on {
+    fail error.conflict("the show is at revision {show.revision}", code: "stale_revision")
+  }
+
+  var draft = load(edit tx, staff, show.id, show.revision)
+  sound = {
+    change(edit draft)
+    rules.approve(draft)
+  } catch refusal {
+    fail refusals.to_error(refusal)
+  }
+
+  save(edit tx, staff, show, kind, sound)
+}
+
+fn save(edit tx: Tx, staff: Staff<Text>, show: Show, kind: Kind, sound: Sound) -> Saved {
+  require_students(edit tx, staff, sound.drill.marchers)
+  number = show.revision + 1
+  tx.save(access.shows(staff), show, Show { ..show, revision: number })
+  tx.execute("""
+    insert into {access.revisions(staff)} (show_id, number, kind, made_by, drill)
+    values ({show.id}, {number}, {kind}, {access.account_id(staff.id)}, {json.AsText(sound.drill)})
+    """)
+  Saved { show: show.id, revision: number }
+}
+
+fn require_students(edit tx: Tx, staff: Staff<Text>, ids: [Student]) {
+  students = Set.of(tx.all<Int>("""
+    select id from {access.accounts(staff)} where id = any({ids}) and role = {Role.student}
+    """))
+  if ids.first_where(id => not students.has(id)) is some(id) {
+    fail error.new(422, "account {id} isn't a student's", code: "not_a_student")
+  }
+}
