@@ -10,6 +10,7 @@ import server/db { Db, Tx }
 import server/http
 import ./access { Role }
 import ./accounts
+import ./casting
 import ./database
 import ./refusals
 import ./shows
@@ -17,6 +18,7 @@ import ./shows
 fn add_routes(edit router: http.Router<Text>) {
   accounts.add_routes(edit router)
   shows.add_routes(edit router)
+  casting.add_routes(edit router)
   router.health("/healthz", () => true)
 }
 

@@ -128,3 +128,57 @@ test "a change to an old revision is refused" {
     expect redraw(each(1, 3), parade()).text_at("code") == "stale_revision"
   })
 }
+
+fn remove(based_on: Int, student: Int, repair: Str) -> Reply {
+  body = json.object().put("based_on", based_on).put("student", student).put("repair", repair)
+  admin().post("/shows/1/removals", body.finish())
+}
+
+fn places_in(formation: Int) -> Text {
+  admin().get("/shows/1").json_at("drill.formations.{formation}.lines.0.places")
+}
+
+test "a removal repairs each formation in the way that's asked" {
+  with_parade(() => {
+    body = `{"based_on":1,"student":3,"repair":"respace","except":{"Closer":"leave_gap"}}`
+    expect admin().post("/shows/1/removals", body).int_at("revision") == 2
+    expect places_in(0) == "[2,4,5]"
+      and places_in(1) == "[2,4,5]"
+      and places_in(2) == "[2,null,4,5]"
+    expect stored_drill().formations[1].follows == samples.notes([(4, 2), (5, 4)])
+    expect remove(2, 3, "respace").text_at("problems.0.fault.problem") == "not_marching"
+    expect remove(2, 2, "shrug").status() == 400
+  })
+}
+
+test "a respacing that's refused changes nothing" {
+  with_parade(() => {
+    tight = Drill { ..parade(), max_stride: 0.5 }
+    expect redraw(1, tight).status() == 200
+
+    body = `{"based_on":2,"student":2,"repair":"leave_gap","except":{"Ballad":"respace"}}`
+    refused = admin().post("/shows/1/removals", body)
+    expect refused.status() == 422 and refused.int_at("problem_count") == 4
+    expect refused.text_at("problems.0.formation") == "Ballad"
+    expect refused.text_at("problems.3.formation") == "Closer"
+    expect stored_drill() == tight and admin().get("/shows/1").int_at("revision") == 2
+  })
+}
+
+test "of several removals at once, one is made and the others are told that they're stale" {
+  with_parade(() => {
+    statuses = tasks.map_index(4, i => remove(1, 2 + i, "respace").status())
+    expect statuses.sorted() == [200, 409, 409, 409]
+    expect stored_drill().marchers == [2, 3, 4, 5].filter(id => statuses[id - 2] == 409)
+  })
+}
+
+test "a retry gets the first reply, even if that was lost" {
+  with_parade(() => {
+    arranger = admin().with_header("idempotency-key", "k")
+    body = `{"based_on":1,"student":3,"repair":"respace"}`
+    _ = simulate(only: [:lost_reply], () => arranger.post("/shows/1/removals", body))
+    expect arranger.post("/shows/1/removals", body).int_at("revision") == 2
+    expect admin().get("/shows/1/revisions").int_at("items.size") == 2
+  })
+}

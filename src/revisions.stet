@@ -14,7 +14,7 @@ import ./rules { Refusal, Sound }
 // `revision` is the number of the latest one.
 pub data Show is Json, Row { id: Int, title: Text, revision: Int }
 
-pub type Kind = drawn
+pub type Kind = drawn | removal
 pub Kind is Json
 pub Kind is Row
 

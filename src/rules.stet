@@ -76,6 +76,9 @@ pub type Fault =
   | two_leaders(Who)
   | bad_note(Follow)
   | too_far(Move)
+  // These are faults of a change, which stop it from making a draft at all.
+  | no_such_formation
+  | line_too_short
 
 pub Fault is Json { tag = :member("problem") }
 
