@@ -55,6 +55,9 @@ Shows is tables.Shared { name = "show" }
 pub type Revisions {}
 Revisions is tables.Shared { name = "revision" }
 
+pub type Reserves {}
+Reserves is tables.Shared { name = "reserve" }
+
 pub fn accounts(staff: Staff<Text>) -> sql.Writable<Accounts, sql.Everyone> {
   Accounts.whole().for_staff(staff)
 }
@@ -62,3 +65,5 @@ pub fn accounts(staff: Staff<Text>) -> sql.Writable<Accounts, sql.Everyone> {
 pub fn shows(_: Staff<Text>) -> sql.Writable<Shows, sql.Everyone> { Shows.rows() }
 
 pub fn revisions(_: Staff<Text>) -> sql.Writable<Revisions, sql.Everyone> { Revisions.rows() }
+
+pub fn reserves(_: Staff<Text>) -> sql.Writable<Reserves, sql.Everyone> { Reserves.rows() }

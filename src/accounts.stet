@@ -1,4 +1,5 @@
 // Staff add accounts, and hand out their tokens.
+import error
 import json { Json }
 import sql { Row }
 import server/auth
@@ -32,4 +33,13 @@ fn replace_token(staff: Staff<Text>, edit tx: Tx, id: Int) -> http.Response {
   token = auth.new_token()
   tx.must_change("update {access.accounts(staff)} set token_hash = {token.hash} where id = {id}")
   http.json_with_token(201, "token", token)
+}
+
+pub fn require_students(edit tx: Tx, staff: Staff<Text>, ids: [Int]) {
+  students = Set.of(tx.all<Int>("""
+    select id from {access.accounts(staff)} where id = any({ids}) and role = {Role.student}
+    """))
+  if ids.first_where(id => not students.has(id)) is some(id) {
+    fail error.new(422, "account {id} isn't a student's", code: "not_a_student")
+  }
 }

@@ -4,11 +4,13 @@ import json { Json }
 import server/db { Tx }
 import server/http { Staff }
 import server/verbs { Verbs }
-import ./changes { Removal }
+import ./changes { Removal, Substitution }
+import ./reserves
 import ./revisions { Saved }
 
 pub fn add_routes(edit router: http.Router<Text>) {
   router.change("POST /shows/:id/removals", remove)
+  router.change("POST /shows/:id/substitutions", substitute)
 }
 
 // A change, and the revision that its author was looking at.
@@ -18,5 +20,12 @@ Order<T: Json> is Json
 fn remove(staff: Staff<Text>, edit tx: Tx, id: Int, order: Order<Removal>) -> Saved {
   revisions.revise(edit tx, staff, id, order.based_on, :removal, draft => {
     changes.remove(edit draft, order.change.value)
+  })
+}
+
+fn substitute(staff: Staff<Text>, edit tx: Tx, id: Int, order: Order<Substitution>) -> Saved {
+  in_reserve = reserves.of_show(edit tx, staff, id)
+  revisions.revise(edit tx, staff, id, order.based_on, :substitution, draft => {
+    changes.substitute(edit draft, order.change.value, in_reserve)
   })
 }

@@ -5,6 +5,8 @@ import ./drill { Drill, Formation, Line, Name, Student }
 import ./follows
 import ./rules { Fault, Problem, Refusal, Who }
 
+// ## Removing a marcher
+
 pub type Repair = leave_gap | respace
 pub Repair is Json
 
@@ -57,14 +59,43 @@ fn line_without(line: Line, student: Student, repair: Repair) -> Line? {
 
   if not line.places.has(student) { return line }
   staying = line.places.filter(place => place is some(id) and id != student)
-  if repair == :leave_gap or staying.is_empty() {
-    return Line {
-      ..line,
-      places: line.places.map(place => if place == student { none } else { place }),
+  if repair == :leave_gap or staying.is_empty() { return hand_over(line, student, none) }
+  if staying.size == 1 { none } else { Line { ..line, places: staying } }
+}
+
+// ## Substituting a reserve
+
+pub data Substitution is Json { student: Student, reserve: Student }
+
+pub fn substitute(edit draft: Drill, substitution: Substitution, reserves: [Student]) {
+  claim succeeds
+    == ((old draft).marchers.has(substitution.student) and reserves.has(substitution.reserve))
+  claim if succeeds { keeps_plan(old draft, draft) }
+  claim if succeeds {
+    every i, before in (old draft).formations {
+      is_substituted(before, draft.formations[i], substitution.student, substitution.reserve)
     }
   }
 
-  if staying.size == 1 { none } else { Line { ..line, places: staying } }
+  (student, reserve) = (substitution.student, substitution.reserve)
+  if not draft.marchers.has(student) { fail refusal(none, :not_marching(Who { student })) }
+  if not reserves.has(reserve) { fail refusal(none, :not_a_reserve(Who { student: reserve })) }
+
+  draft.marchers = draft.marchers.map(id => if id == student { reserve } else { id })
+  draft.formations = draft.formations.map(formation => Formation {
+    ..formation,
+    lines: formation.lines.map(line => hand_over(line, student, reserve)),
+    follows: follows.renamed(formation.follows, student, reserve),
+  })
+}
+
+// ## Helpers
+
+fn hand_over(line: Line, student: Student, successor: Student?) -> Line {
+  Line {
+    ..line,
+    places: line.places.map(place => if place == student { successor } else { place }),
+  }
 }
 
 fn require_formations(draft: Drill, names: [Name]) {
@@ -113,6 +144,17 @@ spec fn is_line_without(before: Line, after: Line, student: Student, repair: Rep
     } else {
       is_swapped(before, after, student, none)
     }
+}
+
+spec fn is_substituted(
+  before: Formation,
+  after: Formation,
+  student: Student,
+  reserve: Student,
+) -> Bool {
+  after.lines.size == before.lines.size
+    and after.follows == follows.renamed(before.follows, student, reserve)
+    and every i, line in before.lines { is_swapped(line, after.lines[i], student, reserve) }
 }
 
 // The line's other marchers, in order and with no gaps.

@@ -65,3 +65,11 @@ test "a removal names a marcher, and formations that exist" {
   removal = Removal { student: 1, repair: :respace, except: Map.of_pairs([("Balad", :leave_gap)]) }
   expect removed(parade(), removal) fails Refusal { problems: only("Balad", :no_such_formation) }
 }
+
+test "a reserve takes over a marcher's spots and notes" {
+  var draft = parade()
+  substitute(edit draft, Substitution { student: 2, reserve: 9 }, [8, 9])
+  expect rules.approve(draft).drill.marchers == [1, 9, 3, 4]
+  expect draft.formations[2].lines == [rank(8, 6, [1, 9, 3, 4])]
+  expect draft.formations[1].follows == notes([(9, 1), (3, 9), (4, 3)])
+}

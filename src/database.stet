@@ -39,5 +39,14 @@ pub Migrations is db.Schema {
           primary key (show_id, number))
         """,
     ),
+    db.step(
+      "create_reserve",
+      """
+        create table reserve (
+          show_id bigint not null references show,
+          student_id bigint not null references account,
+          primary key (show_id, student_id))
+        """,
+    ),
   ]
 }

@@ -41,3 +41,11 @@ pub fn without(follows: [Follow], gone: Student) -> List<Follow> {
     Follow { follower: note.follower, leader }
   })
 }
+
+// `reserve` takes over from `gone`, both as a follower and as a leader.
+pub fn renamed(follows: [Follow], gone: Student, reserve: Student) -> List<Follow> {
+  follows.map(note => Follow {
+    follower: if note.follower == gone { reserve } else { note.follower },
+    leader: if note.leader == gone { reserve } else { note.leader },
+  })
+}

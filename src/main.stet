@@ -13,11 +13,13 @@ import ./accounts
 import ./casting
 import ./database
 import ./refusals
+import ./reserves
 import ./shows
 
 fn add_routes(edit router: http.Router<Text>) {
   accounts.add_routes(edit router)
   shows.add_routes(edit router)
+  reserves.add_routes(edit router)
   casting.add_routes(edit router)
   router.health("/healthz", () => true)
 }

@@ -182,3 +182,31 @@ test "a retry gets the first reply, even if that was lost" {
     expect admin().get("/shows/1/revisions").int_at("items.size") == 2
   })
 }
+
+fn substitute(based_on: Int, student: Int, reserve: Int) -> Reply {
+  body = json.object().put("based_on", based_on).put("student", student).put("reserve", reserve)
+  admin().post("/shows/1/substitutions", body.finish())
+}
+
+fn add_reserve(student: Int) -> Reply { admin().put("/shows/1/reserves/{student}", "") }
+
+test "a reserve is a student who isn't marching" {
+  with_parade(() => {
+    expect [6, 6, 7, 2, 1, 99].map(id => add_reserve(id).status()) == [204, 204, 204, 409, 422, 422]
+    expect admin().delete("/shows/1/reserves/7").status() == 204
+    expect admin().delete("/shows/1/reserves/7").status() == 404
+    expect admin().get("/shows/1/reserves").json_at("reserves") == "[6]"
+    expect admin().put("/shows/2/reserves/6", "").status() == 404
+  })
+}
+
+test "a reserve can be substituted once, and whoever left isn't a reserve" {
+  with_parade(() => {
+    expect substitute(1, 3, 6).text_at("problems.0.fault.problem") == "not_a_reserve"
+    _ = add_reserve(6)
+    expect substitute(1, 7, 6).text_at("problems.0.fault.problem") == "not_marching"
+    expect substitute(1, 3, 6).status() == 200 and places_in(2) == "[2,6,4,5]"
+    expect admin().get("/shows/1/reserves").json_at("reserves") == "[]"
+    expect substitute(2, 4, 6).status() == 422 and substitute(2, 4, 3).status() == 422
+  })
+}

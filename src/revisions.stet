@@ -6,7 +6,8 @@ import sql { Row }
 import server/db { Page, Tx }
 import server/http { Staff }
 import server/row
-import ./access { Role }
+import ./access
+import ./accounts
 import ./drill { Drill, Name, Student }
 import ./refusals
 import ./rules { Refusal, Sound }
@@ -14,7 +15,7 @@ import ./rules { Refusal, Sound }
 // `revision` is the number of the latest one.
 pub data Show is Json, Row { id: Int, title: Text, revision: Int }
 
-pub type Kind = drawn | removal
+pub type Kind = drawn | removal | substitution
 pub Kind is Json
 pub Kind is Row
 
@@ -79,21 +80,18 @@ pub fn revise(
 }
 
 fn save(edit tx: Tx, staff: Staff<Text>, show: Show, kind: Kind, sound: Sound) -> Saved {
-  require_students(edit tx, staff, sound.drill.marchers)
+  accounts.require_students(edit tx, staff, sound.drill.marchers)
   number = show.revision + 1
   tx.save(access.shows(staff), show, Show { ..show, revision: number })
   tx.execute("""
     insert into {access.revisions(staff)} (show_id, number, kind, made_by, drill)
     values ({show.id}, {number}, {kind}, {access.account_id(staff.id)}, {json.AsText(sound.drill)})
     """)
-  Saved { show: show.id, revision: number }
-}
 
-fn require_students(edit tx: Tx, staff: Staff<Text>, ids: [Student]) {
-  students = Set.of(tx.all<Int>("""
-    select id from {access.accounts(staff)} where id = any({ids}) and role = {Role.student}
-    """))
-  if ids.first_where(id => not students.has(id)) is some(id) {
-    fail error.new(422, "account {id} isn't a student's", code: "not_a_student")
-  }
+  // However they came to be marching, they're no longer in reserve.
+  tx.execute("""
+    delete from {access.reserves(staff)}
+    where show_id = {show.id} and student_id = any({sound.drill.marchers})
+    """)
+  Saved { show: show.id, revision: number }
 }

@@ -79,6 +79,7 @@ pub type Fault =
   // These are faults of a change, which stop it from making a draft at all.
   | no_such_formation
   | line_too_short
+  | not_a_reserve(Who)
 
 pub Fault is Json { tag = :member("problem") }
 
