@@ -4,13 +4,14 @@ import json { Json }
 import server/db { Tx }
 import server/http { Staff }
 import server/verbs { Verbs }
-import ./changes { Removal, Substitution }
+import ./changes { Addition, Removal, Substitution }
 import ./reserves
 import ./revisions { Saved }
 
 pub fn add_routes(edit router: http.Router<Text>) {
   router.change("POST /shows/:id/removals", remove)
   router.change("POST /shows/:id/substitutions", substitute)
+  router.change("POST /shows/:id/additions", add)
 }
 
 // A change, and the revision that its author was looking at.
@@ -27,5 +28,11 @@ fn substitute(staff: Staff<Text>, edit tx: Tx, id: Int, order: Order<Substitutio
   in_reserve = reserves.of_show(edit tx, staff, id)
   revisions.revise(edit tx, staff, id, order.based_on, :substitution, draft => {
     changes.substitute(edit draft, order.change.value, in_reserve)
+  })
+}
+
+fn add(staff: Staff<Text>, edit tx: Tx, id: Int, order: Order<Addition>) -> Saved {
+  revisions.revise(edit tx, staff, id, order.based_on, :addition, draft => {
+    changes.add(edit draft, order.change.value)
   })
 }

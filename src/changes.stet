@@ -2,6 +2,7 @@
 // accept or refuse.
 import json { Json }
 import ./drill { Drill, Formation, Line, Name, Student }
+import ./field { Point }
 import ./follows
 import ./rules { Fault, Problem, Refusal, Who }
 
@@ -89,6 +90,107 @@ pub fn substitute(edit draft: Drill, substitution: Substitution, reserves: [Stud
   })
 }
 
+// ## Adding a marcher
+
+// `before` and `after` name a marcher, whose line is respaced. Filling a gap moves nobody.
+pub type Placement = before(Student) | after(Student) | gap_at(Point) | only_gap
+pub Placement is Json
+
+// `except` has the formations in which the student goes somewhere else, by name.
+pub data Addition is Json {
+  student: Student,
+  place: Placement,
+  except: Map<Name, Placement> = Map(),
+}
+
+pub fn add(edit draft: Drill, addition: Addition) {
+  claim if succeeds { draft.marchers == (old draft).marchers + [addition.student] }
+  claim if succeeds { keeps_plan(old draft, draft) }
+  claim if succeeds {
+    every i, before in (old draft).formations {
+      is_with(before, draft.formations[i], addition.student)
+    }
+  }
+
+  student = addition.student
+  if draft.marchers.has(student) { fail refusal(none, :already_marching(Who { student })) }
+  if draft.marchers.size == drill.max_marchers { fail refusal(none, :band_is_full) }
+  require_formations(draft, addition.except.keys())
+
+  draft.formations = draft.formations.map(formation => {
+    formation_with(formation, student, addition.except.get(formation.name) else addition.place)
+  })
+
+  draft.marchers.push(student)
+}
+
+fn formation_with(formation: Formation, student: Student, placement: Placement) -> Formation {
+  claim if succeeds {
+    keeps_shape(formation, result) and is_with(formation, result, student)
+  }
+
+  (index, line) = match placement {
+    :before(neighbor) => insert_beside(formation, student, neighbor, 0)
+    :after(neighbor) => insert_beside(formation, student, neighbor, 1)
+    :gap_at(point) => fill_gap(formation, student, point)
+    :only_gap => fill_gap(formation, student, none)
+  }
+
+  var changed = copy formation
+  changed.follows = follows.with_newcomer(formation.follows, line.marchers(), student)
+  changed.lines[index] = line
+  changed
+}
+
+// Returns the index of the neighbor's line, and that line respaced with the student in it.
+fn insert_beside(
+  formation: Formation,
+  student: Student,
+  neighbor: Student,
+  offset: Size,
+) -> (Size, Line) {
+  require offset <= 1
+  claim if succeeds {
+    result.0 < formation.lines.size and is_line_with(formation.lines[result.0], result.1, student)
+  }
+
+  index = formation.lines.find_where(line => line.places.has(neighbor))
+    else fail refusal(formation.name, :not_marching(Who { student: neighbor }))
+  line = formation.lines[index]
+  var places = line.places.filter(place => place is not none)
+  at = places.find(neighbor) else panic("the neighbor is in this line")
+  spec closed = places
+  prove closed.filter(place => place is some(id) and id != student) == others(line, student)
+  places.insert(at + offset, student)
+  prove places.filter(place => place is some(id) and id != student)
+    == closed.filter(place => place is some(id) and id != student)
+  (index, Line { ..line, places })
+}
+
+// Returns the index of the gap's line, and that line with the student in it. With no `point`, the
+// formation has to have just one gap. Where gaps lie on the same point, the first is filled.
+fn fill_gap(formation: Formation, student: Student, point: Point?) -> (Size, Line) {
+  claim if succeeds {
+    result.0 < formation.lines.size and is_line_with(formation.lines[result.0], result.1, student)
+  }
+
+  if point is none and formation.lines.sum(line => line.places.count(place => place is none)) > 1 {
+    fail refusal(formation.name, :several_gaps)
+  }
+
+  for index, line in formation.lines {
+    for place, holder in line.places {
+      if holder is none and (point is none or point == line.point(place)) {
+        var filled = copy line
+        filled.places[place] = student
+        return (index, filled)
+      }
+    }
+  }
+
+  fail refusal(formation.name, :no_such_gap)
+}
+
 // ## Helpers
 
 fn hand_over(line: Line, student: Student, successor: Student?) -> Line {
@@ -155,6 +257,19 @@ spec fn is_substituted(
   after.lines.size == before.lines.size
     and after.follows == follows.renamed(before.follows, student, reserve)
     and every i, line in before.lines { is_swapped(line, after.lines[i], student, reserve) }
+}
+
+spec fn is_with(before: Formation, after: Formation, student: Student) -> Bool {
+  after.lines.size == before.lines.size and every i, line in before.lines {
+    after.lines[i] == line or is_line_with(line, after.lines[i], student)
+  }
+}
+
+spec fn is_line_with(before: Line, after: Line, student: Student) -> Bool {
+  after.from == before.from
+    and after.to == before.to
+    and after.places.has(student)
+    and others(after, student) == others(before, student)
 }
 
 // The line's other marchers, in order and with no gaps.

@@ -73,3 +73,49 @@ test "a reserve takes over a marcher's spots and notes" {
   expect draft.formations[2].lines == [rank(8, 6, [1, 9, 3, 4])]
   expect draft.formations[1].follows == notes([(9, 1), (3, 9), (4, 3)])
 }
+
+fn added(take draft: Drill, place: Placement) -> Drill {
+  add(edit draft, Addition { student: 9, place })
+  rules.approve(draft).drill
+}
+
+test "a newcomer's line is respaced between the same endpoints" {
+  expect added(parade(), :before(1)).formations[0].lines == [rank(0, 6, [9, 1, 2, 3, 4])]
+  after = added(parade(), :after(2))
+  expect after.formations[2].lines == [rank(8, 6, [1, 2, 9, 3, 4])]
+  expect after.formations[1].follows == notes([(2, 1), (9, 2), (4, 3), (3, 9)])
+}
+
+test "a newcomer fills the only gap, or the one that's named" {
+  one_gap = removed(parade(), Removal { student: 2, repair: :leave_gap })
+  expect added(one_gap, :only_gap).formations[2].lines == [rank(8, 6, [1, 9, 3, 4])]
+
+  var draft = removed(one_gap, Removal { student: 3, repair: :leave_gap })
+  expect added(draft, :only_gap) fails Refusal { problems: only("Opener", :several_gaps) }
+
+  except: Map<Name, Placement> =
+    Map.of_pairs([("Ballad", :gap_at(at(2, 4))), ("Closer", :after(1))])
+  add(edit draft, Addition { student: 9, place: :gap_at(at(4, 0)), except })
+  expect draft.formations.flat_map(formation => formation.lines)
+    == [rank(0, 6, [1, 0, 9, 4]), rank(4, 6, [1, 9, 0, 4]), rank(8, 6, [1, 9, 4])]
+}
+
+test "a newcomer needs a place that exists" {
+  expect added(parade(), each(:only_gap, :gap_at(at(0, 0)))) fails Refusal {
+    problems: only("Opener", :no_such_gap),
+  }
+
+  expect added(parade(), :after(7)) fails Refusal {
+    problems: only("Opener", :not_marching(Who { student: 7 })),
+  }
+
+  expect added(added(parade(), :after(1)), :after(1)) fails Refusal {
+    problems: only(none, :already_marching(Who { student: 9 })),
+  }
+}
+
+test "a newcomer can't be put on someone's spot" {
+  var draft = parade()
+  draft.formations[0].lines = [rank(0, 6, [1, 2, 3]), rank(1, 0, [4])]
+  expect added(draft, :after(4)) fails Refusal { problems: only("Opener", :shared_spot(at(0, 1))) }
+}

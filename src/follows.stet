@@ -49,3 +49,40 @@ pub fn renamed(follows: [Follow], gone: Student, reserve: Student) -> List<Follo
     leader: if note.leader == gone { reserve } else { note.leader },
   })
 }
+
+// If the marchers next to `newcomer` follow one another, the newcomer joins their chain. `file` is
+// the marchers of the newcomer's line in order, including the newcomer.
+pub fn with_newcomer(follows: [Follow], file: [Student], newcomer: Student) -> List<Follow> {
+  at = file.find(newcomer) else panic("the newcomer is in the line")
+  if file.size < 3 { return copy follows }
+
+  if 0 < at < file.size - 1 {
+    (one, other) = (file[at - 1], file[at + 1])
+    if leader_of(follows, other) == one { return join_ahead_of(follows, other, newcomer) }
+    if leader_of(follows, one) == other { return join_ahead_of(follows, one, newcomer) }
+  } else {
+    (outer, inner) = if at == 0 { (file[1], file[2]) } else { (file[at - 1], file[at - 2]) }
+    if leader_of(follows, inner) == outer { return join_ahead_of(follows, outer, newcomer) }
+    if leader_of(follows, outer) == inner { return join_behind(follows, outer, newcomer) }
+  }
+
+  copy follows
+}
+
+// The newcomer takes over the follower's leader, if there is one.
+fn join_ahead_of(follows: [Follow], follower: Student, newcomer: Student) -> List<Follow> {
+  follows.map(note => if note.follower == follower {
+    Follow { ..note, follower: newcomer }
+  } else {
+    note
+  }) + [Follow { follower, leader: newcomer }]
+}
+
+// The newcomer takes over the leader's followers, since a chain can go on in another line.
+fn join_behind(follows: [Follow], leader: Student, newcomer: Student) -> List<Follow> {
+  follows.map(note => if note.leader == leader {
+    Follow { ..note, leader: newcomer }
+  } else {
+    note
+  }) + [Follow { follower: newcomer, leader }]
+}

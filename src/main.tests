@@ -210,3 +210,16 @@ test "a reserve can be substituted once, and whoever left isn't a reserve" {
     expect substitute(2, 4, 6).status() == 422 and substitute(2, 4, 3).status() == 422
   })
 }
+
+test "a student is added in a gap or beside a marcher, and stops being a reserve" {
+  with_parade(() => {
+    _ = add_reserve(6)
+    _ = remove(1, 3, "leave_gap")
+    place = `"place":"only_gap","except":{"Ballad":{"gap_at":{"x":2,"y":4}},"Closer":{"after":4}}}`
+    expect admin().post("/shows/1/additions", `{"based_on":2,"student":1,` + place).text_at("code")
+      == "not_a_student"
+    expect admin().post("/shows/1/additions", `{"based_on":2,"student":6,` + place).status() == 200
+    expect [0, 1, 2].map(i => places_in(i)) == ["[2,6,4,5]", "[2,6,4,5]", "[2,4,6,5]"]
+    expect admin().get("/shows/1/reserves").json_at("reserves") == "[]"
+  })
+}

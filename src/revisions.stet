@@ -15,7 +15,7 @@ import ./rules { Refusal, Sound }
 // `revision` is the number of the latest one.
 pub data Show is Json, Row { id: Int, title: Text, revision: Int }
 
-pub type Kind = drawn | removal | substitution
+pub type Kind = drawn | removal | substitution | addition
 pub Kind is Json
 pub Kind is Row
 

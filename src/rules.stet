@@ -80,6 +80,10 @@ pub type Fault =
   | no_such_formation
   | line_too_short
   | not_a_reserve(Who)
+  | already_marching(Who)
+  | band_is_full
+  | no_such_gap
+  | several_gaps
 
 pub Fault is Json { tag = :member("problem") }
 
