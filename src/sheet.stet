@@ -1,0 +1,84 @@
+// A student's sheet lists their positions, and marks how those differ from an earlier sheet's.
+import json { Json }
+import ./drill { Counts, Name, Student }
+import ./field { Point, Steps }
+import ./rules { Sound }
+
+// `counts`, `steps` and `follows` describe the move into the formation, whose `number` is from 1.
+pub data Position is Json {
+  number: Int,
+  formation: Name,
+  at: Point,
+  counts: Counts,
+  steps: Steps,
+  follows: Student?,
+}
+
+// Returns each marcher's positions, in the order of the show.
+pub fn positions(sound: Sound) -> Map<Student, List<Position>> {
+  var sheets = Map<Student, List<Position>>()
+  for index, formation in sound.drill.formations {
+    leaders = Map.of(formation.follows, note => (note.follower, note.leader))
+    for spot in formation.spots() {
+      edit sheet = sheets.get_or_insert(spot.student, [])
+      steps = if sheet.last() is some(last) { field.distance(last.at, spot.at) } else { 0 }
+      sheet.push(Position {
+        number: index + 1,
+        formation: formation.name,
+        at: spot.at,
+        counts: formation.counts,
+        steps,
+        follows: leaders.get(spot.student),
+      })
+    }
+  }
+
+  sheets
+}
+
+// Each but `new` names a field of Position that has changed.
+pub type Change = new | number | at | counts | steps | follows
+pub Change is Json
+
+// `was` is none if the position is new or hasn't changed.
+pub data Marked is Json { now: Position, changes: List<Change>, was: Position? }
+
+// Formations are matched by name.
+pub fn mark(earlier: [Position], current: [Position]) -> List<Marked> {
+  claim result.size == current.size and every i, marked in result { marked.now == current[i] }
+
+  // Nothing that a student would have to learn goes unmarked, and nothing is marked for no reason.
+  claim every marked in result {
+    if marked.changes.is_empty() { earlier.has(marked.now) }
+  }
+
+  claim if earlier.all_distinct(position => position.formation) {
+    every marked in result {
+      if earlier.has(marked.now) { marked.changes.is_empty() }
+    }
+  }
+
+  current.map(now => mark_one(earlier, now))
+}
+
+fn mark_one(earlier: [Position], now: Position) -> Marked {
+  was = earlier.first_where(position => position.formation == now.formation)
+    else return Marked { now, changes: [:new], was: none }
+
+  var changes = List<Change>()
+  if was.number != now.number { changes.push(:number) }
+  if was.at != now.at { changes.push(:at) }
+  if was.counts != now.counts { changes.push(:counts) }
+  if was.steps != now.steps { changes.push(:steps) }
+  if was.follows != now.follows { changes.push(:follows) }
+  Marked { now, was: if changes.is_empty() { none } else { was }, changes }
+}
+
+// Returns the earlier positions in formations that the student is no longer in.
+pub fn dropped(earlier: [Position], current: [Position]) -> List<Position> {
+  claim every was in earlier {
+    result.has(was) or any now in current { now.formation == was.formation }
+  }
+
+  earlier.filter(was => not current.any(now => now.formation == was.formation))
+}

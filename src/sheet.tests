@@ -1,0 +1,40 @@
+import ./changes { Removal }
+import ./drill { Drill }
+import ./samples { at, parade }
+
+fn sheet_of(student: Student, draft: Drill) -> List<Position> {
+  positions(rules.approve(draft)).get(student) else []
+}
+
+fn changes_for(student: Student, draft: Drill) -> List<List<Change>> {
+  mark(sheet_of(student, parade()), sheet_of(student, draft)).map(marked => marked.changes)
+}
+
+test "a sheet has a position for each formation" {
+  expect sheet_of(2, parade()) == [
+    Position { number: 1, formation: "Opener", at: at(2, 0), counts: 0, steps: 0, follows: none },
+    Position { number: 2, formation: "Ballad", at: at(2, 4), counts: 8, steps: 4, follows: 1 },
+    Position { number: 3, formation: "Closer", at: at(2, 8), counts: 8, steps: 4, follows: none },
+  ]
+}
+
+test "a respaced spot is marked, and so is the longer move that leaves it" {
+  var draft = parade()
+  except: Map<Name, changes.Repair> = Map.of_pairs([("Ballad", :respace)])
+  changes.remove(edit draft, Removal { student: 2, repair: :leave_gap, except })
+  expect changes_for(3, draft) == [[], [:at, :steps, :follows], [:steps]]
+  expect changes_for(4, draft) == [[], [], []]
+  expect mark(sheet_of(3, parade()), sheet_of(3, draft)).map(marked => marked.was?.at)
+    == [none, at(4, 4), at(4, 8)]
+  expect dropped(sheet_of(2, parade()), sheet_of(2, draft)).size == 3
+}
+
+test "formations are matched by name" {
+  var draft = parade()
+  draft.formations.remove(0)
+  draft.formations[0].counts = 0
+  draft.formations[1].name = "Finale"
+  expect changes_for(1, draft) == [[:number, :counts, :steps], [:new]]
+  expect dropped(sheet_of(1, parade()), sheet_of(1, draft)).map(was => was.formation)
+    == ["Opener", "Closer"]
+}
