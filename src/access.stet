@@ -58,6 +58,15 @@ Revisions is tables.Shared { name = "revision" }
 pub type Reserves {}
 Reserves is tables.Shared { name = "reserve" }
 
+pub type Sheets {}
+
+Sheets is tables.OfMember {
+  name = "sheet"
+  member_column = "student_id"
+}
+
+// ## What only staff can reach
+
 pub fn accounts(staff: Staff<Text>) -> sql.Writable<Accounts, sql.Everyone> {
   Accounts.whole().for_staff(staff)
 }
@@ -67,3 +76,25 @@ pub fn shows(_: Staff<Text>) -> sql.Writable<Shows, sql.Everyone> { Shows.rows()
 pub fn revisions(_: Staff<Text>) -> sql.Writable<Revisions, sql.Everyone> { Revisions.rows() }
 
 pub fn reserves(_: Staff<Text>) -> sql.Writable<Reserves, sql.Everyone> { Reserves.rows() }
+
+pub fn sheets(staff: Staff<Text>) -> sql.Writable<Sheets, sql.Everyone> {
+  Sheets.whole().for_staff(staff)
+}
+
+// ## What students can read of their own, and staff of everyone's
+
+pub fn visible_accounts(user: MaybeStaff<Text>) -> sql.Rows<Accounts> {
+  if user.staff is some(staff) { return accounts(staff).read_only() }
+  Accounts.readable(user.caller.owner())
+}
+
+pub fn visible_sheets(user: MaybeStaff<Text>) -> sql.Rows<Sheets> {
+  if user.staff is some(staff) { return sheets(staff).read_only() }
+  Sheets.readable(user.caller.owner())
+}
+
+// A student's shows are those in which they have a sheet.
+pub fn visible_shows(user: MaybeStaff<Text>) -> sql.Rows<Shows> {
+  if user.staff is some(staff) { return shows(staff).read_only() }
+  Shows.rows().read_only().where("id in (select sheet.show_id from {visible_sheets(user)})")
+}

@@ -48,5 +48,18 @@ pub Migrations is db.Schema {
           primary key (show_id, student_id))
         """,
     ),
+    db.step(
+      "create_sheet",
+      """
+        create table sheet (
+          show_id bigint not null,
+          student_id bigint not null references account,
+          revision bigint not null,
+          positions jsonb not null,
+          primary key (show_id, student_id, revision),
+          foreign key (show_id, revision) references revision);
+        create index sheet_by_student on sheet (student_id, show_id)
+        """,
+    ),
   ]
 }

@@ -14,6 +14,7 @@ import ./casting
 import ./database
 import ./refusals
 import ./reserves
+import ./sheets
 import ./shows
 
 fn add_routes(edit router: http.Router<Text>) {
@@ -21,6 +22,7 @@ fn add_routes(edit router: http.Router<Text>) {
   shows.add_routes(edit router)
   reserves.add_routes(edit router)
   casting.add_routes(edit router)
+  sheets.add_routes(edit router)
   router.health("/healthz", () => true)
 }
 

@@ -2,6 +2,7 @@
 import json
 import keys { FakeKeys }
 import tasks
+import server/access_test { Customer }
 import server/db { Schema }
 import server/scenarios {
   Reply, TestClient, anonymous, as_user, becomes_true, day, kill, start, wait,
@@ -44,10 +45,10 @@ test "only staff hand out tokens, and a new token ends the last one" {
   })
 }
 
-test "only staff list the shows" {
+test "the list of shows needs a token" {
   with_server(() => {
     expect admin().get("/shows").int_at("items.size") == 0
-    expect signed_in(add_student("Ann")).get("/shows").status() == 403
+    expect signed_in(add_student("Ann")).get("/shows").int_at("items.size") == 0
     expect anonymous().get("/shows").status() == 401
   })
 }
@@ -222,4 +223,76 @@ test "a student is added in a gap or beside a marcher, and stops being a reserve
     expect [0, 1, 2].map(i => places_in(i)) == ["[2,6,4,5]", "[2,6,4,5]", "[2,4,6,5]"]
     expect admin().get("/shows/1/reserves").json_at("reserves") == "[]"
   })
+}
+
+test "a sheet keeps its marks until it changes again, and can be compared with any revision" {
+  with_parade(() => {
+    cy = signed_in(4)
+    expect cy.get("/shows/1/sheets/4").json_at("positions.0.changes") == `["new"]`
+    expect remove(1, 3, "respace").json_at("revised_sheets") == "[3,4]"
+    expect remove(2, 5, "leave_gap").json_at("revised_sheets") == "[5]"
+
+    revised = cy.get("/shows/1/sheets/4")
+    expect revised.int_at("revision") == 2 and revised.int_at("since") == 1
+    expect revised.json_at("positions.1.changes") == `["at","follows"]`
+    expect revised.json_at("positions.1.was.at") == json.encode(samples.at(4, 4))
+    expect revised.json_at("positions.1.now.at") == json.encode(samples.at(3, 4))
+
+    expect remove(3, 2, "leave_gap").json_at("revised_sheets") == "[2,4]"
+    marks = ["", "?since=1", "?since=4"].map(
+      query => cy.get("/shows/1/sheets/4{query}").json_at("positions.1.changes")
+    )
+    expect marks == [`["follows"]`, `["at","follows"]`, "[]"]
+    expect cy.get("/shows/1/sheets/4?since=5").status() == 400
+
+    left = admin().get("/shows/1/sheets/3")
+    expect left.int_at("positions.size") == 0 and left.int_at("dropped.size") == 3
+  })
+}
+
+test "a student reads only their own account, shows and sheet" {
+  with_parade(() => {
+    (ann, ed) = (signed_in(2), signed_in(6))
+    expect ann.get("/accounts").json_at("items") == `[{"id":2,"name":"Ann","role":"student"}]`
+    expect ann.get("/shows").int_at("items.size") == 1
+      and ed.get("/shows").int_at("items.size") == 0
+    expect ann.get("/shows/1/sheets/2").status() == 200
+    expect ann.get("/shows/1/sheets/3").status() == 404
+    expect ed.get("/shows/1/sheets/2").status() == 404
+      and ed.get("/shows/1/sheets/6").status() == 404
+    expect ann.get("/shows/1").status() == 403
+  })
+}
+
+// Each student marches in a show of their own, whose cast the staff then change.
+fn set_up_student(name: Str) -> Customer {
+  (id, partner, reserve) = (add_student(name), add_student("partner"), add_student("reserve"))
+  duet = samples.formation("{name}'s duet", 0, [samples.rank(0, 4, [id, partner])])
+  draft = Drill { max_stride: 1, marchers: [id, partner], formations: [duet] }
+  body = json.object().put("title", "{name}'s show").put("drill", draft).finish()
+  show = "/shows/{admin().post("/shows", body).int_at("show")}"
+  student = signed_in(id)
+  expect admin().put("{show}/reserves/{reserve}", "").status() == 204
+
+  removal = json.object().put("based_on", 1).put("student", partner).put("repair", "leave_gap")
+  expect admin().post("{show}/removals", removal.finish()).status() == 200
+  addition = json.object().put("based_on", 2).put("student", partner).put("place", "only_gap")
+  expect admin().post("{show}/additions", addition.finish()).status() == 200
+  expect student.get("{show}/sheets/{id}").status() == 200
+
+  Customer {
+    people: [student],
+    staff: [admin()],
+    staff_only: [
+      "POST /accounts", "/accounts/:id/*", "POST /shows", "/shows/:id", "/shows/:id/drill",
+      "/shows/:id/revisions", "/shows/:id/reserves/*", "/shows/:id/removals",
+      "/shows/:id/substitutions", "/shows/:id/additions",
+    ],
+  }
+}
+
+// This finds each route by itself, including any that's added later.
+test "each route keeps students apart" {
+  set_time_limit(5m)
+  access_test.run(with_server, set_up_student)
 }

@@ -11,6 +11,7 @@ import ./accounts
 import ./drill { Drill, Name, Student }
 import ./refusals
 import ./rules { Refusal, Sound }
+import ./sheets
 
 // `revision` is the number of the latest one.
 pub data Show is Json, Row { id: Int, title: Text, revision: Int }
@@ -20,7 +21,9 @@ pub Kind is Json
 pub Kind is Row
 
 pub data Revision is Json, Row { number: Int, kind: Kind, made_by: Int, made_at: Moment }
-pub data Saved is Json { show: Int, revision: Int }
+
+// `revised_sheets` lists the students who have something new to learn, or who no longer march.
+pub data Saved is Json { show: Int, revision: Int, revised_sheets: List<Student> }
 
 pub fn find_show(edit tx: Tx, staff: Staff<Text>, id: Int) -> Show {
   error.found(tx.find<Show>(access.shows(staff), id))
@@ -93,5 +96,6 @@ fn save(edit tx: Tx, staff: Staff<Text>, show: Show, kind: Kind, sound: Sound) -
     delete from {access.reserves(staff)}
     where show_id = {show.id} and student_id = any({sound.drill.marchers})
     """)
-  Saved { show: show.id, revision: number }
+  revised_sheets = sheets.issue(edit tx, staff, show.id, number, sound)
+  Saved { show: show.id, revision: number, revised_sheets }
 }

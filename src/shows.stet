@@ -1,7 +1,7 @@
-// The routes by which staff store and read shows.
+// The routes by which staff store and read shows. A student can only list their own.
 import json { Json }
 import server/db { Page, Tx }
-import server/http { Created, Staff }
+import server/http { Created, MaybeStaff, Staff }
 import server/owned
 import server/verbs { Verbs }
 import ./access
@@ -20,8 +20,8 @@ pub fn add_routes(edit router: http.Router<Text>) {
 
 type Paging = owned.Wanted<100>
 
-fn list_shows(staff: Staff<Text>, paging: Paging) -> Page<Show> {
-  db.page<Show>(access.shows(staff), "id", paging.page())
+fn list_shows(user: MaybeStaff<Text>, paging: Paging) -> Page<Show> {
+  db.page<Show>(access.visible_shows(user), "id", paging.page())
 }
 
 // Left out, it's the latest.

@@ -1,0 +1,113 @@
+// Issues students' sheets, and serves them. A sheet is stored when a revision changes it, so
+// reading one never touches the drill, and a change to someone else's doesn't wipe its marks.
+import error
+import json { Json }
+import sql { Row }
+import server/db { Tx }
+import server/http { MaybeStaff, Staff }
+import server/verbs { Verbs }
+import ./access
+import ./drill { Student }
+import ./revisions { Show }
+import ./rules { Sound }
+import ./sheet { Marked, Position }
+
+pub fn add_routes(edit router: http.Router<Text>) {
+  router.query("GET /shows/:id/sheets/:student", get_sheet)
+}
+
+// Someone who no longer marches has no positions.
+data Issued is Row {
+  show_id: Int,
+  student_id: Student,
+  revision: Int,
+  positions: json.AsText<List<Position>>,
+}
+
+// Stores a sheet for each student whose positions differ from their last, and returns who they are.
+pub fn issue(
+  edit tx: Tx,
+  staff: Staff<Text>,
+  show_id: Int,
+  revision: Int,
+  sound: Sound,
+) -> List<Student> {
+  var revised = sheet.positions(sound)
+  latest = tx.all<Issued>("""
+    select * from {access.sheets(staff)} where show_id = {show_id} and (student_id, revision) in (
+      select other.student_id, max(other.revision) from {access.sheets(staff)} other
+      where other.show_id = {show_id} group by other.student_id)
+    """)
+  for last in latest {
+    if revised.get_or_insert(last.student_id, []) == last.positions.value {
+      _ = revised.swap_remove(last.student_id)
+    }
+  }
+
+  _ = tx.insert_all(
+    access.sheets(staff),
+    revised.map((student_id, positions) => {
+      Issued { show_id, student_id, revision, positions: json.AsText(positions) }
+    }),
+  )
+  revised.keys().sorted()
+}
+
+type RevisionNumber = Int where it >= 0
+
+// `since` is the revision to compare with. Left out, it's the one before the sheet last changed.
+data Comparison is http.Query { since: RevisionNumber? = none }
+
+// `revision` is the one in which this student's sheet last changed.
+data Sheet is Json {
+  title: Text,
+  student: Student,
+  revision: Int,
+  since: Int,
+  positions: List<Marked>,
+  dropped: List<Position>,
+}
+
+fn get_sheet(
+  user: MaybeStaff<Text>,
+  edit tx: Tx,
+  id: Int,
+  student: Student,
+  comparison: Comparison,
+) -> Sheet {
+  show = error.found(tx.find<Show>(access.visible_shows(user), id))
+  current = error.found(as_of(edit tx, user, show, student, show.revision))
+  since = comparison.since else current.revision - 1
+  if since > show.revision {
+    fail error.bad_request("the show is only at revision {show.revision}")
+  }
+
+  earlier = if as_of(edit tx, user, show, student, since) is some(issued) {
+    issued.positions.value
+  } else {
+    []
+  }
+
+  Sheet {
+    title: show.title,
+    student,
+    revision: current.revision,
+    since,
+    positions: sheet.mark(earlier, current.positions.value),
+    dropped: sheet.dropped(earlier, current.positions.value),
+  }
+}
+
+fn as_of(
+  edit tx: Tx,
+  user: MaybeStaff<Text>,
+  show: Show,
+  student: Student,
+  revision: Int,
+) -> Issued? {
+  tx.one<Issued>("""
+    select * from {access.visible_sheets(user)}
+    where show_id = {show.id} and student_id = {student} and revision <= {revision}
+    order by revision desc limit 1
+    """)
+}
