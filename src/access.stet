@@ -5,6 +5,7 @@ import json { Json }
 import keys
 import sql { Row }
 import server/auth
+import server/db { Tx }
 import server/http { MaybeStaff, SignedIn, Staff }
 import server/tables
 
@@ -97,4 +98,12 @@ pub fn visible_sheets(user: MaybeStaff<Text>) -> sql.Rows<Sheets> {
 pub fn visible_shows(user: MaybeStaff<Text>) -> sql.Rows<Shows> {
   if user.staff is some(staff) { return shows(staff).read_only() }
   Shows.rows().read_only().where("id in (select sheet.show_id from {visible_sheets(user)})")
+}
+
+data Named is Row { id: Int, name: Text }
+
+// A printed sheet names whom its student follows. package.stet lets only sheets.stet call this.
+pub fn names_of(edit tx: Tx, ids: [Int]) -> Map<Int, Text> {
+  found = tx.all<Named>("select id, name from {Accounts.whole().shared()} where id = any({ids})")
+  Map.of(found, account => (account.id, account.name))
 }

@@ -296,3 +296,25 @@ test "each route keeps students apart" {
   set_time_limit(5m)
   access_test.run(with_server, set_up_student)
 }
+
+test "a printed sheet shows what each changed entry was" {
+  with_parade(() => {
+    body = `{"based_on":1,"student":3,"repair":"leave_gap","except":{"Ballad":"respace"}}`
+    _ = admin().post("/shows/1/removals", body)
+    expect signed_in(4).get("/shows/1/sheets/4/text").body == """
+      Fall: Cy, revision 2
+      Since revision 1: * changed, + new, - dropped
+
+         Set  Formation  Spot (x, y)      Counts  Steps         Follows
+         1    Opener     4, 0             0       0             nobody
+      *  2    Ballad     3, 4 (was 4, 4)  8       4.13 (was 4)  Ann (was Bo)
+      *  3    Closer     4, 8             8       4.13 (was 4)  nobody
+
+      """
+
+    left = admin().get("/shows/1/sheets/3/text")
+    expect left.contains("No longer marching") and left.contains("-  3    Closer     dropped")
+    expect admin().get("/shows/1/sheets/2/text").contains("+  1    Opener")
+    expect signed_in(4).get("/shows/1/sheets/2/text").status() == 404
+  })
+}

@@ -43,6 +43,16 @@ pub Change is Json
 // `was` is none if the position is new or hasn't changed.
 pub data Marked is Json { now: Position, changes: List<Change>, was: Position? }
 
+// `revision` is the one in which this student's sheet last changed.
+pub data Sheet is Json {
+  title: Text,
+  student: Student,
+  revision: Int,
+  since: Int,
+  positions: List<Marked>,
+  dropped: List<Position>,
+}
+
 // Formations are matched by name.
 pub fn mark(earlier: [Position], current: [Position]) -> List<Marked> {
   claim result.size == current.size and every i, marked in result { marked.now == current[i] }

@@ -8,12 +8,14 @@ import server/http { MaybeStaff, Staff }
 import server/verbs { Verbs }
 import ./access
 import ./drill { Student }
+import ./printing
 import ./revisions { Show }
 import ./rules { Sound }
-import ./sheet { Marked, Position }
+import ./sheet { Position, Sheet }
 
 pub fn add_routes(edit router: http.Router<Text>) {
   router.query("GET /shows/:id/sheets/:student", get_sheet)
+  router.query("GET /shows/:id/sheets/:student/text", print_sheet)
 }
 
 // Someone who no longer marches has no positions.
@@ -58,16 +60,6 @@ type RevisionNumber = Int where it >= 0
 // `since` is the revision to compare with. Left out, it's the one before the sheet last changed.
 data Comparison is http.Query { since: RevisionNumber? = none }
 
-// `revision` is the one in which this student's sheet last changed.
-data Sheet is Json {
-  title: Text,
-  student: Student,
-  revision: Int,
-  since: Int,
-  positions: List<Marked>,
-  dropped: List<Position>,
-}
-
 fn get_sheet(
   user: MaybeStaff<Text>,
   edit tx: Tx,
@@ -96,6 +88,18 @@ fn get_sheet(
     positions: sheet.mark(earlier, current.positions.value),
     dropped: sheet.dropped(earlier, current.positions.value),
   }
+}
+
+fn print_sheet(
+  user: MaybeStaff<Text>,
+  edit tx: Tx,
+  id: Int,
+  student: Student,
+  comparison: Comparison,
+) -> http.Response {
+  marked = get_sheet(user, edit tx, id, student, comparison)
+  names = access.names_of(edit tx, printing.people_on(marked))
+  http.text(200, printing.print(marked, names))
 }
 
 fn as_of(
