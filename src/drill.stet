@@ -57,4 +57,13 @@ pub fn Line.spots(self) -> List<Spot> {
   spots
 }
 
+pub fn Line.gaps(self) -> List<Point> {
+  var gaps = List<Point>()
+  for place, holder in @places {
+    if holder is none { gaps.push(@point(place)) }
+  }
+
+  gaps
+}
+
 pub fn Formation.spots(self) -> List<Spot> { @lines.flat_map(line => line.spots()) }

@@ -285,8 +285,8 @@ fn set_up_student(name: Str) -> Customer {
     staff: [admin()],
     staff_only: [
       "POST /accounts", "/accounts/:id/*", "POST /shows", "/shows/:id", "/shows/:id/drill",
-      "/shows/:id/revisions", "/shows/:id/reserves/*", "/shows/:id/removals",
-      "/shows/:id/substitutions", "/shows/:id/additions",
+      "/shows/:id/revisions", "/shows/:id/formations/*", "/shows/:id/reserves/*",
+      "/shows/:id/removals", "/shows/:id/substitutions", "/shows/:id/additions",
     ],
   }
 }
@@ -316,5 +316,17 @@ test "a printed sheet shows what each changed entry was" {
     expect left.contains("No longer marching") and left.contains("-  3    Closer     dropped")
     expect admin().get("/shows/1/sheets/2/text").contains("+  1    Opener")
     expect signed_in(4).get("/shows/1/sheets/2/text").status() == 404
+  })
+}
+
+test "a formation's chart has its spots and its gaps" {
+  with_parade(() => {
+    _ = remove(1, 3, "leave_gap")
+    chart = admin().get("/shows/1/formations/2")
+    expect chart.text_at("name") == "Ballad" and chart.int_at("spots.size") == 3
+    expect chart.json_at("spots.1") == `{"student":4,"at":{"x":4.00,"y":4.00}}`
+    expect chart.json_at("gaps") == `[{"x":2.00,"y":4.00}]`
+    expect admin().get("/shows/1/formations/2?revision=1").json_at("gaps") == "[]"
+    expect [0, 4].all(number => admin().get("/shows/1/formations/{number}").status() == 404)
   })
 }

@@ -1,16 +1,19 @@
 // The routes by which staff store and read shows. A student can only list their own.
+import error
 import json { Json }
 import server/db { Page, Tx }
 import server/http { Created, MaybeStaff, Staff }
 import server/owned
 import server/verbs { Verbs }
 import ./access
-import ./drill { Drill, Name }
+import ./drill { Drill, Name, Spot }
+import ./field { Point }
 import ./revisions { Revision, Saved, Show }
 
 pub fn add_routes(edit router: http.Router<Text>) {
   router.read("GET /shows", list_shows)
   router.query("GET /shows/:id", get_show)
+  router.query("GET /shows/:id/formations/:number", get_chart)
   router.query("GET /shows/:id/revisions", list_revisions)
   router.with(http.Options { max_body: 32 << 20 }, group => {
     group.change("POST /shows", add_show)
@@ -36,6 +39,27 @@ fn get_show(staff: Staff<Text>, edit tx: Tx, id: Int, wanted: Wanted) -> ShowWit
     title: show.title,
     revision,
     drill: revisions.load(edit tx, staff, id, revision),
+  }
+}
+
+type FormationNumber = Int where it >= 1
+data Chart is Json { revision: Int, name: Text, spots: List<Spot>, gaps: List<Point> }
+
+// Says where everyone stands in one formation, and where its holes are.
+fn get_chart(
+  staff: Staff<Text>,
+  edit tx: Tx,
+  id: Int,
+  number: FormationNumber,
+  wanted: Wanted,
+) -> Chart {
+  show = get_show(staff, edit tx, id, wanted)
+  formation = error.found(show.drill.formations.get(number - 1))
+  Chart {
+    revision: show.revision,
+    name: formation.name,
+    spots: formation.spots(),
+    gaps: formation.lines.flat_map(line => line.gaps()),
   }
 }
 
