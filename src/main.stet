@@ -19,9 +19,14 @@ import ./shows
 
 fn add_routes(edit router: http.Router<Text>) {
   accounts.add_routes(edit router)
-  shows.add_routes(edit router)
-  reserves.add_routes(edit router)
-  casting.add_routes(edit router)
+
+  // Staff's routes read and check a whole drill, which takes seconds at the largest size.
+  router.with(http.Options { cpu: 20s, memory: 1 << 30, time_limit: 2m }, group => {
+    shows.add_routes(edit group)
+    reserves.add_routes(edit group)
+    casting.add_routes(edit group)
+  })
+
   sheets.add_routes(edit router)
   router.health("/healthz", () => true)
 }

@@ -105,7 +105,7 @@ test "a drill that breaks a rule is refused with its problems, and isn't saved" 
   with_parade(() => {
     slow = Drill { ..parade(), max_stride: 0.49 }
     for refused in [add_show(slow), redraw(1, slow)] {
-      expect refused.status() == 422 and refused.int_at("problem_count") == 8
+      expect refused.status() == 422 and refused.int_at("problems.size") == 8
       expect refused.text_at("problems.0.formation") == "Ballad"
       expect refused.text_at("problems.0.fault.problem") == "too_far"
     }
@@ -159,7 +159,7 @@ test "a respacing that's refused changes nothing" {
 
     body = `{"based_on":2,"student":2,"repair":"leave_gap","except":{"Ballad":"respace"}}`
     refused = admin().post("/shows/1/removals", body)
-    expect refused.status() == 422 and refused.int_at("problem_count") == 4
+    expect refused.status() == 422 and refused.int_at("problems.size") == 4
     expect refused.text_at("problems.0.formation") == "Ballad"
     expect refused.text_at("problems.3.formation") == "Closer"
     expect stored_drill() == tight and admin().get("/shows/1").int_at("revision") == 2

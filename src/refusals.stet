@@ -4,17 +4,14 @@ import json { Json }
 import server/http
 import ./rules { Problem, Refusal }
 
-const max_problems_shown = 100
-
-data Report is Json { error: Text, code: Text, problem_count: Int, problems: List<Problem> }
+data Report is Json { error: Text, code: Text, problems: List<Problem> }
 
 // An error can't hold a list of ours, so the reply's body travels to `respond` as an attachment.
 pub fn to_error(refusal: Refusal) -> error.Error {
   report = Report {
     error: "the drill would break a rule, so nothing was changed",
     code: "refused",
-    problem_count: refusal.problems.size,
-    problems: refusal.problems.first_items(max_problems_shown),
+    problems: refusal.problems,
   }
 
   error.with_attachment(error.new(422, code: "refused"), "report", json.encode(report).into_bytes())

@@ -61,6 +61,9 @@ spec fn is_in_reach(from: Point, to: Point, counts: Int, max_stride: Stride) -> 
 pub type Sound { pub readonly drill: Drill }
   claim keeps_rules(@drill)
 
+// A large drill can have millions of problems, so only the first ones are reported.
+const max_problems = 100
+
 pub data Refusal { problems: List<Problem> }
 
 // `formation` is none if the fault is in the whole drill.
@@ -97,7 +100,10 @@ pub fn approve(take drill: Drill) -> Sound {
   claim if succeeds { result.drill == old drill }
 
   problems = find_problems(drill)
-  if not problems.is_empty() { fail Refusal { problems } }
+  if not problems.is_empty() {
+    fail Refusal { problems: problems.first_items(max_problems) }
+  }
+
   Sound { drill }
 }
 
@@ -110,6 +116,7 @@ fn find_problems(drill: Drill) -> List<Problem> {
     .map(name => Problem { formation: name, fault: :name_used_twice })
   var problems = listed_twice + named_twice
   for i, formation in drill.formations {
+    if problems.size >= max_problems { break }
     spots = formation.spots()
     var faults = casting_faults(spots, drill.marchers)
       + shared_spots(spots)

@@ -68,13 +68,21 @@ fn list_revisions(staff: Staff<Text>, edit tx: Tx, id: Int, paging: Paging) -> P
   revisions.history(edit tx, staff, show, paging.page())
 }
 
-data NewShow is Json { title: Name, drill: Drill }
+const max_entries = 2 * drill.max_marchers  // so that there's room for gaps
+
+type Upload = Drill
+  where it.formations.all(formation => {
+    formation.lines.sum(line => line.places.size) <= max_entries
+      and formation.follows.size <= max_entries
+  }), "must have at most 2000 places and 2000 notes in a formation"
+
+data NewShow is Json { title: Name, drill: Upload }
 
 fn add_show(staff: Staff<Text>, edit tx: Tx, new: NewShow) -> Created<Saved> {
   Created(revisions.create(edit tx, staff, new.title, new.drill))
 }
 
-data Redrawing is Json { based_on: Int, drill: Drill }
+data Redrawing is Json { based_on: Int, drill: Upload }
 
 fn redraw(staff: Staff<Text>, edit tx: Tx, id: Int, redrawing: Redrawing) -> Saved {
   revisions.revise(edit tx, staff, id, redrawing.based_on, :drawn, draft => draft = redrawing.drill)
