@@ -1,0 +1,200 @@
+// Compares the changes with a plain model, which is written from the spec's words and uses floats
+// and brute force. Six students march in two lines through three formations.
+import ./changes { Addition, Placement, Removal, Repair, Substitution }
+import ./drill { Drill, Formation, Line, Name }
+import ./field
+import ./rules
+import ./samples { at, notes }
+import ./sheet
+
+type Id = Int where 1 <= it <= 8
+
+type Step =
+  | remove(student: Id, repairs: [Repair; 3])
+  | substitute(student: Id, reserve: Id)
+  | add(student: Id, neighbor: Id, is_after: Bool)
+
+// A 0 in `ids` is a gap.
+data Row { x: Int, y: Int, to_x: Int, to_y: Int, ids: List<Int> }
+data Picture { rows: List<Row>, leaders: Map<Int, Int> }
+
+const names: List<Name> = ["A", "B", "C"]
+const counts = 4
+
+// The lines of the second picture cross at (3, 3), where only a respacing puts anyone.
+fn opening() -> List<Picture> {
+  [
+    Picture { rows: [row(0, 0, 6, 0, [1, 2, 3, 4]), row(0, 5, 6, 1, [5, 6])], leaders: Map() },
+    Picture {
+      rows: [row(0, 3, 6, 3, [1, 2, 3, 4]), row(0, 6, 6, 0, [5, 6])],
+      leaders: Map.of_pairs([(2, 1), (3, 2), (4, 3), (5, 6), (6, 5)]),
+    },
+    Picture {
+      rows: [row(0, 4, 5, 5, [1, 2, 3]), row(2, 7, 7, 0, [5, 4, 6])],
+      leaders: Map.of_pairs([(1, 4), (5, 4), (4, 6)]),
+    },
+  ]
+}
+
+fn row(x: Int, y: Int, to_x: Int, to_y: Int, ids: [Int]) -> Row { Row { x, y, to_x, to_y, ids } }
+
+// Returns the quarter step that's nearest, or the higher of two.
+fn nearest(from: Int, to: Int, index: Int, size: Int) -> F64 {
+  exact = F64(from) + F64((to - from) * index) / F64(size - 1)
+  var best = 0.0
+  for quarter in 0..40 {
+    if (F64(quarter) / 4.0 - exact).abs() <= (best - exact).abs() { best = F64(quarter) / 4.0 }
+  }
+
+  best
+}
+
+fn Picture.where_is(self, id: Int) -> (F64, F64)? {
+  line = try @rows.first_where(line => line.ids.has(id))
+  index = try line.ids.find(id)
+  (
+    nearest(line.x, line.to_x, index, line.ids.size),
+    nearest(line.y, line.to_y, index, line.ids.size),
+  )
+}
+
+fn can_be_marched(show: [Picture], reach: F64) -> Bool {
+  for i, picture in show {
+    if picture.rows.any(line => line.ids.size < 2) { return false }
+    for id in 1..=8 {
+      (x, y) = picture.where_is(id) else continue
+      for other in 1..id {
+        if picture.where_is(other) == (x, y) { return false }
+      }
+
+      if i > 0 and show[i - 1].where_is(id) is some((from_x, from_y)) {
+        if (x - from_x).powi(2) + (y - from_y).powi(2) > reach * reach { return false }
+      }
+    }
+  }
+
+  true
+}
+
+// Returns none if the step names the wrong people. A newcomer's notes aren't modeled.
+fn modeled(take show: List<Picture>, step: Step) -> List<Picture>? {
+  marching = show[0].rows.flat_map(line => line.ids)
+  (leaving, joining) = match step {
+    :remove(student, _) => (student, -1)
+    :substitute(student, reserve) => (student, reserve)
+    :add(student, neighbor, _) => (neighbor, student)
+  }
+
+  if not marching.has(leaving) or marching.has(joining) { return none }
+
+  for i in 0..show.size {
+    edit picture = show[i]
+    edit line = picture.rows.first_where(line => line.ids.has(leaving)) else panic("they march")
+    place = line.ids.find(leaving) else panic("they're in it")
+    match step {
+      :remove(_, repairs) => {
+        line.ids[place] = 0
+        if repairs[i] == :respace and line.ids.any(id => id != 0) { line.ids.retain(id => id != 0) }
+        picture.leaders = passed_on(picture.leaders, leaving, picture.leaders.get(leaving) else 0)
+      }
+      :substitute(_, _) => {
+        line.ids[place] = joining
+        if picture.leaders.get(leaving) is some(leader) { picture.leaders[joining] = leader }
+        picture.leaders = passed_on(picture.leaders, leaving, joining)
+      }
+      :add(_, _, is_after) => {
+        line.ids.insert(place + Int(is_after), joining)
+        line.ids.retain(id => id != 0)
+      }
+    }
+  }
+
+  show
+}
+
+fn passed_on(take leaders: Map<Int, Int>, gone: Int, heir: Int) -> Map<Int, Int> {
+  for follower in leaders.keys() {
+    if leaders.get(follower) == gone { leaders[follower] = heir }
+  }
+
+  leaders.retain((follower, leader) => follower != gone and leader != 0 and leader != follower)
+  leaders
+}
+
+fn as_drill(show: [Picture], max_stride: drill.Stride) -> Drill {
+  formations = List.filled_by(show.size, i => Formation {
+    name: names[i],
+    counts,
+    lines: show[i].rows.map(line => Line {
+      from: at(field.Steps.units(line.x * 100), field.Steps.units(line.y * 100)),
+      to: at(field.Steps.units(line.to_x * 100), field.Steps.units(line.to_y * 100)),
+      places: line.ids.map(id => some(id)),
+    }),
+    follows: notes(show[i].leaders.map((follower, leader) => (follower, leader))),
+  })
+
+  Drill { max_stride, marchers: [1, 2, 3, 4, 5, 6], formations }
+}
+
+fn changed(take draft: Drill, step: Step) -> rules.Sound {
+  match step {
+    :remove(student, repairs) => {
+      except = Map.of([0, 1, 2], i => (names[i], repairs[i]))
+      changes.remove(edit draft, Removal { student, repair: :respace, except })
+    }
+    :substitute(student, reserve) => changes.substitute(
+      edit draft,
+      Substitution { student, reserve },
+      [reserve].filter(id => not draft.marchers.has(id)),
+    )
+    :add(student, neighbor, is_after) => {
+      place: Placement = if is_after { :after(neighbor) } else { :before(neighbor) }
+      changes.add(edit draft, Addition { student, place })
+    }
+  }
+
+  rules.approve(draft)
+}
+
+fn compare(steps: [Step], max_stride: drill.Stride) {
+  var show = opening(), sound = rules.approve(as_drill(opening(), max_stride))
+  for step in steps {
+    expected = modeled(show, step)
+    is_allowed =
+      expected is some(next) and can_be_marched(next, F64(max_stride.units * counts) / 100.0)
+    sound = changed(sound.drill, step) catch _ {
+      expect not is_allowed
+      continue
+    }
+
+    expect is_allowed
+    show = expected else panic("it's allowed")
+
+    sheets = sheet.positions(sound)
+    for i in 0..show.size {
+      if step is :add(..) {
+        show[i].leaders =
+          Map.of(sound.drill.formations[i].follows, note => (note.follower, note.leader))
+      }
+
+      for id in 1..=8 {
+        position = sheets.get(id).map(positions => copy positions[i])
+        expect position.map(p => (F64(p.at.x.units) / 100.0, F64(p.at.y.units) / 100.0))
+          == show[i].where_is(id)
+        expect position?.follows == show[i].leaders.get(id)
+      }
+    }
+  }
+}
+
+test "any series of changes agrees with the model" (steps: List<Step>, is_tight: Bool) {
+  compare(steps, if is_tight { 1 } else { 3 })
+}
+
+test "every respacing that follows an addition agrees with the model" {
+  added = Step.add(7, each(1..7), each(false, true))
+  compare(
+    [added, :remove(each(1..8), [:respace, :respace, each(:respace, :leave_gap)])],
+    each(1, 1.25, 3),
+  )
+}
