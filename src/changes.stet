@@ -71,6 +71,14 @@ pub data Substitution is Json { student: Student, reserve: Student }
 pub fn substitute(edit draft: Drill, substitution: Substitution, reserves: [Student]) {
   claim succeeds
     == ((old draft).marchers.has(substitution.student) and reserves.has(substitution.reserve))
+  claim if succeeds {
+    draft.marchers == (old draft).marchers.map(id => if id == substitution.student {
+      substitution.reserve
+    } else {
+      id
+    })
+  }
+
   claim if succeeds { keeps_plan(old draft, draft) }
   claim if succeeds {
     every i, before in (old draft).formations {

@@ -41,6 +41,7 @@ pub fn Line.point(self, place: Size) -> Point {
   require place < @places.size
   claim if place == 0 { result == @from }
   claim if place == @places.size - 1 { result == @to }
+  claim if @places.size > 1 { result == field.between(@from, @to, place, @places.size - 1) }
 
   if @places.size == 1 { @from } else { field.between(@from, @to, place, @places.size - 1) }
 }
@@ -49,6 +50,11 @@ pub fn Line.point(self, place: Size) -> Point {
 pub fn Line.marchers(self) -> List<Student> { @places.filter_map(place => place) }
 
 pub fn Line.spots(self) -> List<Spot> {
+  claim result.map(spot => spot.student) == @marchers()
+  claim every place, holder in @places {
+    if holder is some(student) { result.has(Spot { student, at: @point(place) }) }
+  }
+
   var spots = List<Spot>()
   for place, holder in @places {
     if holder is some(student) { spots.push(Spot { student, at: @point(place) }) }

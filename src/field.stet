@@ -18,6 +18,8 @@ pub fn between(from: Point, to: Point, index: Size, intervals: Intervals) -> Poi
   require index <= intervals
   claim if index == 0 { result == from }
   claim if index == intervals { result == to }
+  claim is_nearest(result.x, from.x, to.x, index, intervals)
+  claim is_nearest(result.y, from.y, to.y, index, intervals)
 
   Point {
     x: Steps.units(
@@ -29,6 +31,12 @@ pub fn between(from: Point, to: Point, index: Size, intervals: Intervals) -> Poi
   }
 }
 
+// At most an eighth of a step from the exact place.
+spec fn is_nearest(at: Steps, from: Steps, to: Steps, index: Int, intervals: Int) -> Bool {
+  exact = from.units * (intervals - index) + to.units * index
+  8 * (at.units * intervals - exact).abs() <= 100 * intervals
+}
+
 type GridLine = Int where -4000 <= it <= 4000
 
 // A tie rounds up, so a line has the same spots whichever end it's drawn from.
@@ -37,6 +45,51 @@ fn interpolate(from: GridLine, to: GridLine, index: Size, intervals: Intervals) 
   claim 2 * (result * intervals - (from * (intervals - index) + to * index)).abs() <= intervals
 
   from + (2 * (to - from) * index + intervals).floor_div(2 * intervals)
+}
+
+// Rounding never puts a later place in a line behind an earlier one.
+pub proof fn keeps_order(from: Point, to: Point, earlier: Size, later: Size, intervals: Intervals) {
+  require earlier <= later <= intervals
+  claim is_toward(
+    from.x,
+    to.x,
+    between(from, to, earlier, intervals).x,
+    between(from, to, later, intervals).x,
+  )
+  claim is_toward(
+    from.y,
+    to.y,
+    between(from, to, earlier, intervals).y,
+    between(from, to, later, intervals).y,
+  )
+
+  is_monotonic(from.x.units / grid_units, to.x.units / grid_units, earlier, later, intervals)
+  is_monotonic(from.y.units / grid_units, to.y.units / grid_units, earlier, later, intervals)
+}
+
+spec fn is_toward(from: Steps, to: Steps, earlier: Steps, later: Steps) -> Bool {
+  if from <= to { earlier <= later } else { earlier >= later }
+}
+
+proof fn is_monotonic(
+  from: GridLine,
+  to: GridLine,
+  earlier: Size,
+  later: Size,
+  intervals: Intervals,
+) {
+  require earlier <= later <= intervals
+  claim if from <= to {
+    interpolate(from, to, earlier, intervals) <= interpolate(from, to, later, intervals)
+  } else {
+    interpolate(from, to, earlier, intervals) >= interpolate(from, to, later, intervals)
+  }
+
+  prove if from <= to {
+    (to - from) * earlier <= (to - from) * later
+  } else {
+    (to - from) * earlier >= (to - from) * later
+  }
 }
 
 // Returns the straight distance, rounded up to a hundredth of a step.
