@@ -84,12 +84,6 @@ proof fn is_monotonic(
   } else {
     interpolate(from, to, earlier, intervals) >= interpolate(from, to, later, intervals)
   }
-
-  prove if from <= to {
-    (to - from) * earlier <= (to - from) * later
-  } else {
-    (to - from) * earlier >= (to - from) * later
-  }
 }
 
 // Returns the straight distance, rounded up to a hundredth of a step.
