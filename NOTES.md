@@ -14,3 +14,16 @@
 5. Nobody is told to follow someone who isn't marching, or themselves, or two people.
 6. A change is made to the whole show or not at all, and never overwrites a change that its author hasn't seen.
 7. A student's sheet marks everything that changed for them, and no other student can read it.
+
+## Other rules
+- Respacing a line closes all of its gaps, including older ones.
+- Respacing is refused (`line_too_short`) if one marcher would be left to hold both endpoints. If nobody is left, as with a soloist, the line stays as gaps.
+- A change is judged once all of its formations have been changed, so a move between two respaced formations is measured between the new spots.
+- A move that's exactly at the stride limit is allowed. With 0 counts nobody may move, and the first formation's counts limit nothing.
+- A place that falls halfway between two grid points takes the higher. Distances are shown rounded up to a hundredth of a step.
+- Followers may form a ring, and several may follow one leader. When a leader who follows nobody leaves, their followers' notes are dropped.
+- A newcomer between two marchers, one of whom follows the other, is put between them in the chain. At the end of a line, they extend the chain if the two nearest marchers are in one. Otherwise they get no note.
+- A substitute has to be one of the show's reserves, but any student can be added. A reserve who starts marching stops being one, and someone who leaves doesn't become one.
+- Sheets match formations by name, so one that's renamed shows as dropped and new. On a student's first sheet everything is new.
+- A student who has left can still read their own sheet, on which every formation is dropped. A reserve has no sheet until they march.
+- All staff share all shows: one server is for one band. Accounts, shows and revisions are never deleted.

@@ -1,3 +1,88 @@
 # Closing Holes in the Band
 
-An HTTP service on Postgres that removes or adds a performer across a whole marching show.
+An HTTP service on Postgres that removes or adds a performer across a whole marching show. It substitutes a reserve, leaves the gap or respaces the lines, repairs the notes on who follows whom, checks everyone's travel, and issues revised sheets with the changes marked.
+
+## Running it
+
+It needs Postgres 14 or later. `stet build` writes the program to tmp/main.
+
+    export ADMIN_TOKEN=$(openssl rand -hex 16)
+    DATABASE_URL=postgres://localhost/band tmp/main &
+
+It listens on 127.0.0.1:8080, unless HOST or PORT is set. On an empty database, this adds four students and a show, takes Bo out, and prints Cy's sheet:
+
+```sh
+api() { curl -s "127.0.0.1:8080$1" -H "Authorization: Bearer $ADMIN_TOKEN" ${2:+--json} ${2:+"$2"}; echo; }
+
+for name in Ann Bo Cy Di; do api /accounts '{"name": "'$name'", "role": "student"}'; done  # ids 2 to 5
+api /shows '{"title": "Fall", "drill": {"max_stride": 1.25, "marchers": [2, 3, 4, 5], "formations": [
+  {"name": "Opener", "counts": 0,
+   "lines": [{"from": {"x": 0, "y": 0}, "to": {"x": 6, "y": 0}, "places": [2, 3, 4, 5]}]},
+  {"name": "Ballad", "counts": 8,
+   "lines": [{"from": {"x": 0, "y": 4}, "to": {"x": 6, "y": 4}, "places": [2, 3, 4, 5]}],
+   "follows": [{"follower": 3, "leader": 2}, {"follower": 4, "leader": 3}]}]}}'
+api /shows/1/removals '{"based_on": 1, "student": 3, "repair": "respace", "except": {"Opener": "leave_gap"}}'
+api /shows/1/sheets/4/text
+```
+```text
+Fall: Cy, revision 2
+Since revision 1: * changed, + new, - dropped
+
+   Set  Formation  Spot (x, y)      Counts  Steps         Follows
+   1    Opener     4, 0             0       0             nobody
+*  2    Ballad     3, 4 (was 4, 4)  8       4.13 (was 4)  Ann (was Bo)
+```
+
+Lengths are in steps, on a quarter-step grid. `max_stride` is in steps for each count. A formation's `counts` and `follows` describe the move into it. A line's `places` are evenly spaced from `from` to `to`, and `null` is a gap.
+
+## Routes
+
+Each takes a bearer token. Staff may use them all.
+
+| Route | What it does |
+|-|-|
+| `POST /accounts` | Adds a `student` or `staff` account |
+| `POST /accounts/:id/token` | Gives the account a new token, which ends its last |
+| `POST /shows` | Stores a `title` and a `drill` |
+| `GET /shows/:id` | The drill. `?revision=N` gives an earlier one |
+| `GET /shows/:id/formations/:number` | The spots and gaps of one formation, counting from 1. It takes `?revision=N` too |
+| `GET /shows/:id/revisions` | Who made each revision, and when |
+| `GET /shows/:id/reserves` | The reserves. `PUT` or `DELETE` on `/shows/:id/reserves/:student` changes them |
+| `POST /shows/:id/substitutions` | Gives a `student`'s spots and notes to a `reserve` |
+| `POST /shows/:id/removals` | Takes a `student` out. `repair` is `"leave_gap"` or `"respace"` |
+| `POST /shows/:id/additions` | Puts a `student` in. `place` is `"only_gap"` or `{"gap_at": {"x": 2, "y": 4}}`, or to respace a marcher's line, `{"before": 4}` or `{"after": 4}` |
+| `PUT /shows/:id/drill` | Replaces the `drill`, as to edit it or to go back to an earlier one |
+
+The last four take `based_on`, the revision that you were looking at, and get 409 if it isn't the latest. They reply with the new `revision`, and the students who have `revised_sheets`. In a removal or an addition, `except` gives some formations another `repair` or `place`, by name. A write can be retried under the same `idempotency-key` header.
+
+A change that would break a rule gets 422, with up to 100 `problems` such as this one:
+
+    {"formation": "Ballad", "fault": {"problem": "too_far", "student": 4,
+      "from": {"x": 4.00, "y": 0.00}, "to": {"x": 3.00, "y": 4.00}, "steps": 4.13, "allowed": 4.00}}
+
+Students may use these, and see only their own:
+
+| Route | What it does |
+|-|-|
+| `GET /accounts`, `GET /shows` | Lists a page. For the next one, pass the reply's `next` as `?after=` |
+| `GET /shows/:id/sheets/:student` | The sheet, with its latest changes marked. `?since=N` marks all since revision N |
+| `GET /shows/:id/sheets/:student/text` | The same, for printing |
+
+A show has up to 1,000 marchers and 200 formations, with coordinates from -1000 to 1000, up to 10,000 counts in a move, and a stride limit of up to 100. An upload has up to 32 MiB, and 2,000 places in a formation. NOTES.md has the finer rules.
+
+## What's proved and what's tested
+
+**Checked on every change.** A drill is saved only after a check, which is proved to pass exactly when all of these hold:
+- Every marcher is listed once and has exactly one spot in each formation, nobody else has one, and no two share a spot.
+- No straight move between two formations is longer than its counts times the stride limit.
+- Every note names two different marchers, and nobody has two leaders.
+- No two formations have the same name.
+
+**Proved.**
+- A line's first and last places are its endpoints. The others are on the nearest grid points to even spacing, and in order.
+- A removal, a substitution or an addition keeps every line's endpoints and the order of its other marchers, and leaves other lines alone.
+- A substitution, or leaving a gap, moves nobody else. Respacing after a removal leaves no gap in a line that still has marchers.
+- After a removal, the leaver's followers follow the leaver's leader, unless they'd follow themselves. Everyone else's notes are kept.
+- Given two lists of positions, with one for each formation, a position is marked exactly when it differs from the earlier list's. Drawing those lists up from the drill is only tested.
+
+**Only tested.** Where a newcomer goes, the notes after a substitution or an addition, which fields a mark names, the printed sheet, saving and loading, who may read what, and changes that race or are retried. Series of changes are compared with a plain model, and test/largest.py runs the largest show through the built program.
