@@ -12,13 +12,15 @@ pub type Name = Text where 1 <= it.char_count() <= 100
 pub type Counts = Int where 0 <= it <= 10_000
 pub type Stride = Steps where 0 < it <= 100
 
-pub data Drill is Json {
+pub data Drill {
   max_stride: Stride,  // in steps for each count
   marchers: List<Student>,
   formations: List<Formation>,
 }
   where marchers.size <= max_marchers and 1 <= formations.size <= max_formations,
     "must have at most 1000 marchers, and 1 to 200 formations"
+
+pub Drill is Json { is_saved = true }
 
 // `counts` and `follows` describe the move into this formation from the one before.
 pub data Formation is Json {

@@ -5,7 +5,7 @@ import ./field { Point, Steps }
 import ./rules { Sound }
 
 // `counts`, `steps` and `follows` describe the move into the formation, whose `number` is from 1.
-pub data Position is Json {
+pub data Position {
   number: Int,
   formation: Name,
   at: Point,
@@ -13,6 +13,8 @@ pub data Position is Json {
   steps: Steps,
   follows: Student?,
 }
+
+pub Position is Json { is_saved = true }
 
 // Returns each marcher's positions, in the order of the show.
 pub fn positions(sound: Sound) -> Map<Student, List<Position>> {
