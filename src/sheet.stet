@@ -70,7 +70,35 @@ pub fn mark(earlier: [Position], current: [Position]) -> List<Marked> {
     }
   }
 
+  claim every marked in result { is_marked_against(earlier, marked) }
+
   current.map(now => mark_one(earlier, now))
+}
+
+// A position is new if its formation wasn't on the earlier sheet. Otherwise it's compared with the
+// position in that formation.
+spec fn is_marked_against(earlier: [Position], marked: Marked) -> Bool {
+  if earlier.any(was => was.formation == marked.now.formation) {
+    any was in earlier {
+      was.formation == marked.now.formation and names_changes(was, marked)
+    }
+  } else {
+    marked.changes == [:new] and marked.was is none
+  }
+}
+
+// The mark names just the fields that differ, once each, and holds the old position if any do.
+spec fn names_changes(was: Position, marked: Marked) -> Bool {
+  // A new field won't compile until it's listed here. Decide how it's marked then.
+  Position { number, formation: _, at, counts, steps, follows } = marked.now
+  marked.changes.all_distinct(change => change)
+    and not marked.changes.has(:new)
+    and marked.changes.has(:number) == (number != was.number)
+    and marked.changes.has(:at) == (at != was.at)
+    and marked.changes.has(:counts) == (counts != was.counts)
+    and marked.changes.has(:steps) == (steps != was.steps)
+    and marked.changes.has(:follows) == (follows != was.follows)
+    and if was == marked.now { marked.was is none } else { marked.was == was }
 }
 
 fn mark_one(earlier: [Position], now: Position) -> Marked {
@@ -91,6 +119,13 @@ pub fn dropped(earlier: [Position], current: [Position]) -> List<Position> {
   claim every was in earlier {
     result.has(was) or any now in current { now.formation == was.formation }
   }
+
+  // Nobody is told to skip a formation that they're still in, or one that they never were in.
+  claim every was in result {
+    earlier.has(was) and every now in current { now.formation != was.formation }
+  }
+
+  claim if earlier.all_distinct(was => was.formation) { result.all_distinct(was => was.formation) }
 
   earlier.filter(was => not current.any(now => now.formation == was.formation))
 }
