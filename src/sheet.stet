@@ -1,6 +1,6 @@
 // A student's sheet lists their positions, and marks how those differ from an earlier sheet's.
 import json { Json }
-import ./drill { Counts, Name, Student }
+import ./drill { Counts, Follow, Formation, Name, Spot, Student }
 import ./field { Point, Steps }
 import ./rules { Sound }
 
@@ -18,24 +18,96 @@ pub Position is Json { is_saved = true }
 
 // Returns each marcher's positions, in the order of the show.
 pub fn positions(sound: Sound) -> Map<Student, List<Position>> {
-  var sheets = Map<Student, List<Position>>()
+  claim every student: Student { result.has(student) == sound.drill.marchers.has(student) }
+  claim every student, sheet in result { is_sheet_of(student, sound.drill.formations, sheet) }
+
+  var sheets = Map.of(sound.drill.marchers, student => (student, List<Position>()))
   for index, formation in sound.drill.formations {
-    leaders = Map.of(formation.follows, note => (note.follower, note.leader))
-    for spot in formation.spots() {
-      edit sheet = sheets.get_or_insert(spot.student, [])
-      steps = if sheet.last() is some(last) { field.distance(last.at, spot.at) } else { 0 }
-      sheet.push(Position {
-        number: index + 1,
-        formation: formation.name,
-        at: spot.at,
-        counts: formation.counts,
-        steps,
-        follows: leaders.get(spot.student),
-      })
+    invariant every student: Student { sheets.has(student) == sound.drill.marchers.has(student) }
+    invariant every student, sheet in sheets {
+      is_sheet_of(student, sound.drill.formations[..index], sheet)
     }
+
+    add_formation(edit sheets, formation)
   }
 
   sheets
+}
+
+// Adds one position to each sheet.
+fn add_formation(edit sheets: Map<Student, List<Position>>, formation: Formation) {
+  proved require formation.spots().all_distinct(spot => spot.student)
+  proved require formation.follows.all_distinct(note => note.follower)
+  proved require every spot in formation.spots() { sheets.has(spot.student) }
+  claim every student: Student { sheets.has(student) == (old sheets).has(student) }
+  claim every spot in formation.spots() {
+    is_extended((old sheets)[spot.student], sheets[spot.student], spot, formation)
+  }
+
+  leaders = Map.of(formation.follows, note => (note.follower, note.leader))
+  spots = formation.spots()
+  for done, spot in spots {
+    invariant every student: Student { sheets.has(student) == (old sheets).has(student) }
+    invariant every i in 0..done {
+      is_extended((old sheets)[spots[i].student], sheets[spots[i].student], spots[i], formation)
+    }
+
+    invariant every i in done..spots.size {
+      sheets[spots[i].student] == (old sheets)[spots[i].student]
+    }
+
+    edit sheet = sheets.get(spot.student) else panic("only marchers have spots")
+    steps = if sheet.last() is some(last) { field.distance(last.at, spot.at) } else { 0 }
+    sheet.push(Position {
+      number: sheet.size + 1,
+      formation: formation.name,
+      at: spot.at,
+      counts: formation.counts,
+      steps,
+      follows: leaders.get(spot.student),
+    })
+  }
+}
+
+spec fn is_extended(
+  before: [Position],
+  after: [Position],
+  spot: Spot,
+  formation: Formation,
+) -> Bool {
+  after.size == before.size + 1
+    and after[..before.size] == before
+    and after[before.size].number == after.size
+    and is_position_in(formation, spot.student, after[before.size])
+    and is_measured(before.last()?.at, after[before.size])
+}
+
+// The sheet has the student's position in each of the formations, in order.
+pub spec fn is_sheet_of(student: Student, formations: [Formation], sheet: [Position]) -> Bool {
+  sheet.size == formations.size and every i, position in sheet {
+    position.number == i + 1
+      and is_position_in(formations[i], student, position)
+      and is_measured(if i == 0 { none } else { sheet[i - 1].at }, position)
+  }
+}
+
+spec fn is_position_in(formation: Formation, student: Student, position: Position) -> Bool {
+  position.formation == formation.name
+    and position.counts == formation.counts
+    and formation.spots().has(Spot { student, at: position.at })
+    and if position.follows is some(leader) {
+      formation.follows.has(Follow { follower: student, leader })
+    } else {
+      every note in formation.follows { note.follower != student }
+    }
+}
+
+spec fn is_measured(from: Point?, position: Position) -> Bool {
+  if from is some(start) {
+    position.steps == field.distance(start, position.at)
+  } else {
+    position.steps == 0
+  }
 }
 
 // Each but `new` names a field of Position that has changed.
