@@ -49,10 +49,16 @@ pub fn Line.point(self, place: Size) -> Point {
 }
 
 // Returns the line's marchers in order, without its gaps.
-pub fn Line.marchers(self) -> List<Student> { @places.filter_map(place => place) }
+pub fn Line.marchers(self) -> List<Student> {
+  claim result.map(student => some(student)) == @places.filter(place => place is not none)
+
+  @places.filter_map(place => place)
+}
 
 pub fn Line.spots(self) -> List<Spot> {
   claim result.map(spot => spot.student) == @marchers()
+  claim result.size == @places.count(place => place is not none)
+  claim every spot in result { @holds(spot) }
   claim every place, holder in @places {
     if holder is some(student) { result.has(Spot { student, at: @point(place) }) }
   }
@@ -74,4 +80,22 @@ pub fn Line.gaps(self) -> List<Point> {
   gaps
 }
 
-pub fn Formation.spots(self) -> List<Spot> { @lines.flat_map(line => line.spots()) }
+// The rules and the sheets are stated in terms of these spots, so the claims tie them to the lines.
+pub fn Formation.spots(self) -> List<Spot> {
+  claim result.size == @lines.sum(line => line.places.count(place => place is not none))
+  claim every spot in result {
+    any line in @lines { line.holds(spot) }
+  }
+
+  claim every line in @lines {
+    every place, holder in line.places {
+      if holder is some(student) { result.has(Spot { student, at: line.point(place) }) }
+    }
+  }
+
+  @lines.flat_map(line => line.spots())
+}
+
+spec fn Line.holds(self, spot: Spot) -> Bool {
+  any place, holder in @places { holder == spot.student and @point(place) == spot.at }
+}
