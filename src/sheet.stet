@@ -110,6 +110,46 @@ spec fn is_measured(from: Point?, position: Position) -> Bool {
   }
 }
 
+// Returns the sheets to issue, given each student's latest. Someone who has left gets an empty one.
+pub fn revised(sound: Sound, latest: Map<Student, List<Position>>) -> Map<Student, List<Position>> {
+  // Nobody is left with a sheet that's out of date.
+  claim every student in sound.drill.marchers {
+    if result.get(student) is some(sheet) {
+      is_sheet_of(student, sound.drill.formations, sheet)
+    } else {
+      latest.get(student) is some(sheet) and is_sheet_of(student, sound.drill.formations, sheet)
+    }
+  }
+
+  claim every student, sheet in latest {
+    if not sound.drill.marchers.has(student) and not sheet.is_empty() { result.has(student) }
+  }
+
+  // Nobody's marks are wiped by a sheet that's the same, and only marchers get positions.
+  claim every student, sheet in result { latest.get(student) != sheet }
+  claim every student, sheet in result {
+    if not sound.drill.marchers.has(student) { sheet.is_empty() and latest.has(student) }
+  }
+
+  var sheets = positions(sound)
+  spec current = sheets
+  for student, last in latest {
+    invariant every id: Student {
+      if _rest.has(id) or not latest.has(id) {
+        sheets.get(id) == current.get(id)
+      } else if latest[id] == (current.get(id) else []) {
+        not sheets.has(id)
+      } else {
+        sheets.get(id) is some(sheet) and sheet == (current.get(id) else [])
+      }
+    }
+
+    if sheets.get_or_insert(student, []) == last { _ = sheets.swap_remove(student) }
+  }
+
+  sheets
+}
+
 // Each but `new` names a field of Position that has changed.
 pub type Change = new | number | at | counts | steps | follows
 pub Change is Json

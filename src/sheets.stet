@@ -34,18 +34,7 @@ pub fn issue(
   revision: Int,
   sound: Sound,
 ) -> List<Student> {
-  var revised = sheet.positions(sound)
-  latest = tx.all<Issued>("""
-    select * from {access.sheets(staff)} where show_id = {show_id} and (student_id, revision) in (
-      select other.student_id, max(other.revision) from {access.sheets(staff)} other
-      where other.show_id = {show_id} group by other.student_id)
-    """)
-  for last in latest {
-    if revised.get_or_insert(last.student_id, []) == last.positions.value {
-      _ = revised.swap_remove(last.student_id)
-    }
-  }
-
+  revised = sheet.revised(sound, latest_sheets(edit tx, staff, show_id))
   _ = tx.insert_all(
     access.sheets(staff),
     revised.map((student_id, positions) => {
@@ -53,6 +42,17 @@ pub fn issue(
     }),
   )
   revised.keys().sorted()
+}
+
+fn latest_sheets(edit tx: Tx, staff: Staff<Text>, show_id: Int) -> Map<Student, List<Position>> {
+  rows = tx.all<Issued>("""
+    select * from {access.sheets(staff)} where show_id = {show_id} and (student_id, revision) in (
+      select other.student_id, max(other.revision) from {access.sheets(staff)} other
+      where other.show_id = {show_id} group by other.student_id)
+    """)
+  var latest = Map<Student, List<Position>>()
+  for issued in take rows { latest[issued.student_id] = take issued.positions.value }
+  latest
 }
 
 type RevisionNumber = Int where it >= 0
