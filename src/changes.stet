@@ -263,7 +263,7 @@ spec fn is_substituted(
   reserve: Student,
 ) -> Bool {
   after.lines.size == before.lines.size
-    and after.follows == follows.renamed(before.follows, student, reserve)
+    and follows.is_handed_over(before.follows, after.follows, student, reserve)
     and every i, line in before.lines { is_swapped(line, after.lines[i], student, reserve) }
 }
 

@@ -1,6 +1,16 @@
 // Repairs a formation's notes on who follows whom.
 import ./drill { Follow, Student }
 
+// Nobody has two leaders, or follows themselves.
+pub spec fn is_clear(follows: [Follow]) -> Bool {
+  follows.all_distinct(note => note.follower)
+    and every note in follows { note.follower != note.leader }
+}
+
+pub spec fn mentions(follows: [Follow], student: Student) -> Bool {
+  any note in follows { note.follower == student or note.leader == student }
+}
+
 pub fn leader_of(follows: [Follow], student: Student) -> Student? {
   claim if result is some(leader) { follows.has(Follow { follower: student, leader }) }
   claim if result is none {
@@ -34,6 +44,8 @@ pub fn without(follows: [Follow], gone: Student) -> List<Follow> {
           and leader_of(follows, gone) == note.leader))
   }
 
+  claim if is_clear(follows) { is_clear(result) and not mentions(result, gone) }
+
   next = leader_of(follows, gone)
   follows.filter_map(note => {
     leader = if note.leader == gone { try next } else { note.leader }
@@ -44,10 +56,36 @@ pub fn without(follows: [Follow], gone: Student) -> List<Follow> {
 
 // `reserve` takes over from `gone`, both as a follower and as a leader.
 pub fn renamed(follows: [Follow], gone: Student, reserve: Student) -> List<Follow> {
+  claim is_handed_over(follows, result, gone, reserve)
+  claim if is_clear(follows) and not mentions(follows, reserve) {
+    is_clear(result) and not mentions(result, gone)
+  }
+
   follows.map(note => Follow {
     follower: if note.follower == gone { reserve } else { note.follower },
     leader: if note.leader == gone { reserve } else { note.leader },
   })
+}
+
+// Each note names the reserve where it named `gone`, and is otherwise as it was.
+pub spec fn is_handed_over(
+  before: [Follow],
+  after: [Follow],
+  gone: Student,
+  reserve: Student,
+) -> Bool {
+  after.size == before.size and every i, note in before {
+    (if note.follower == gone {
+      after[i].follower == reserve
+    } else {
+      after[i].follower == note.follower
+    })
+      and (if note.leader == gone {
+        after[i].leader == reserve
+      } else {
+        after[i].leader == note.leader
+      })
+  }
 }
 
 // If the marchers next to `newcomer` follow one another, the newcomer joins their chain. `file` is
