@@ -91,6 +91,12 @@ pub spec fn is_handed_over(
 // If the marchers next to `newcomer` follow one another, the newcomer joins their chain. `file` is
 // the marchers of the newcomer's line in order, including the newcomer.
 pub fn with_newcomer(follows: [Follow], file: [Student], newcomer: Student) -> List<Follow> {
+  claim if is_clear(follows) and not mentions(follows, newcomer) {
+    is_joined(follows, result, file, newcomer)
+  }
+
+  claim if is_clear(follows) and not mentions(follows, newcomer) { is_clear(result) }
+
   at = file.find(newcomer) else panic("the newcomer is in the line")
   if file.size < 3 { return copy follows }
 
@@ -107,8 +113,76 @@ pub fn with_newcomer(follows: [Follow], file: [Student], newcomer: Student) -> L
   copy follows
 }
 
+// What the notes are once `newcomer` has joined `file`. If two marchers follow each other, either
+// of their notes may be the one that counts.
+pub spec fn is_joined(
+  before: [Follow],
+  after: [Follow],
+  file: [Student],
+  newcomer: Student,
+) -> Bool {
+  at = file.find(newcomer) else return false
+  if file.size < 3 { return after == before }
+
+  // `near` is next to the newcomer. `other` is on the newcomer's other side, or else beyond `near`.
+  is_inside = 0 < at < file.size - 1
+  near = if at == 0 { file[1] } else { file[at - 1] }
+  other = if is_inside { file[at + 1] } else if at == 0 { file[2] } else { file[at - 2] }
+  near_follows = before.has(Follow { follower: near, leader: other })
+  near_leads = before.has(Follow { follower: other, leader: near })
+  if not near_follows and not near_leads { return after == before }
+
+  if is_inside {
+    (near_follows and is_put_ahead(before, after, near, newcomer))
+      or (near_leads and is_put_ahead(before, after, other, newcomer))
+  } else {
+    (near_follows and is_put_behind(before, after, near, newcomer))
+      or (near_leads and is_put_ahead(before, after, near, newcomer))
+  }
+}
+
+spec fn is_put_ahead(
+  before: [Follow],
+  after: [Follow],
+  follower: Student,
+  newcomer: Student,
+) -> Bool {
+  every note: Follow {
+    after.has(note)
+      == if note.follower == follower {
+        note.leader == newcomer
+      } else if note.follower == newcomer {
+        before.has(Follow { follower, leader: note.leader })
+      } else {
+        before.has(note)
+      }
+  }
+}
+
+spec fn is_put_behind(
+  before: [Follow],
+  after: [Follow],
+  leader: Student,
+  newcomer: Student,
+) -> Bool {
+  every note: Follow {
+    after.has(note)
+      == if note.leader == leader {
+        note.follower == newcomer
+      } else if note.leader == newcomer {
+        before.has(Follow { follower: note.follower, leader })
+      } else {
+        before.has(note)
+      }
+  }
+}
+
 // The newcomer takes over the follower's leader, if there is one.
 fn join_ahead_of(follows: [Follow], follower: Student, newcomer: Student) -> List<Follow> {
+  claim if is_clear(follows) and not mentions(follows, newcomer) and follower != newcomer {
+    is_put_ahead(follows, result, follower, newcomer) and is_clear(result)
+  }
+
   follows.map(note => if note.follower == follower {
     Follow { ..note, follower: newcomer }
   } else {
@@ -118,6 +192,10 @@ fn join_ahead_of(follows: [Follow], follower: Student, newcomer: Student) -> Lis
 
 // The newcomer takes over the leader's followers, since a chain can go on in another line.
 fn join_behind(follows: [Follow], leader: Student, newcomer: Student) -> List<Follow> {
+  claim if is_clear(follows) and not mentions(follows, newcomer) and leader != newcomer {
+    is_put_behind(follows, result, leader, newcomer) and is_clear(result)
+  }
+
   follows.map(note => if note.leader == leader {
     Follow { ..note, leader: newcomer }
   } else {
