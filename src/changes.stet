@@ -15,6 +15,7 @@ pub Repair is Json
 pub data Removal is Json { student: Student, repair: Repair, except: Map<Name, Repair> = Map() }
 
 pub fn remove(edit draft: Drill, removal: Removal) {
+  claim succeeds == can_remove(old draft, removal)
   claim if succeeds {
     draft.marchers == (old draft).marchers.filter(id => id != removal.student)
   }
@@ -43,6 +44,7 @@ pub fn remove(edit draft: Drill, removal: Removal) {
 }
 
 fn formation_without(formation: Formation, student: Student, repair: Repair) -> Formation {
+  claim succeeds == can_repair(formation, student, repair)
   claim if succeeds { is_without(formation, result, student, repair) }
 
   lines = formation.lines.map(line => {
@@ -218,6 +220,29 @@ fn require_formations(draft: Drill, names: [Name]) {
 
 fn refusal(take formation: Text?, fault: Fault) -> Refusal {
   Refusal { problems: [Problem { formation, fault }] }
+}
+
+// ## When a change makes a draft
+
+spec fn can_remove(draft: Drill, removal: Removal) -> Bool {
+  draft.marchers.has(removal.student)
+    and has_formations(draft, removal.except.keys())
+    and every formation in draft.formations {
+      can_repair(formation, removal.student, removal.except.get(formation.name) else removal.repair)
+    }
+}
+
+// One marcher can't hold both of a line's endpoints.
+spec fn can_repair(formation: Formation, student: Student, repair: Repair) -> Bool {
+  repair == :leave_gap or every line in formation.lines {
+    if line.places.has(student) { others(line, student).size != 1 }
+  }
+}
+
+spec fn has_formations(draft: Drill, names: [Name]) -> Bool {
+  every name in names {
+    any formation in draft.formations { formation.name == name }
+  }
 }
 
 // ## What a change may do
