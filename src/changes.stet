@@ -114,11 +114,23 @@ pub data Addition is Json {
 }
 
 pub fn add(edit draft: Drill, addition: Addition) {
+  claim succeeds == can_add(old draft, addition)
   claim if succeeds { draft.marchers == (old draft).marchers + [addition.student] }
   claim if succeeds { keeps_plan(old draft, draft) }
   claim if succeeds {
     every i, before in (old draft).formations {
       is_with(before, draft.formations[i], addition.student)
+    }
+  }
+
+  claim if succeeds {
+    every i, before in (old draft).formations {
+      is_placed(
+        before,
+        draft.formations[i],
+        addition.student,
+        addition.except.get(before.name) else addition.place,
+      )
     }
   }
 
@@ -138,6 +150,9 @@ fn formation_with(formation: Formation, student: Student, placement: Placement) 
   claim if succeeds {
     keeps_shape(formation, result) and is_with(formation, result, student)
   }
+
+  claim succeeds == has_place(formation, placement)
+  claim if succeeds { is_placed(formation, result, student, placement) }
 
   (index, line) = match placement {
     :before(neighbor) => insert_beside(formation, student, neighbor, 0)
@@ -164,6 +179,11 @@ fn insert_beside(
     result.0 < formation.lines.size and is_line_with(formation.lines[result.0], result.1, student)
   }
 
+  claim succeeds == formation.lines.any(line => line.places.has(neighbor))
+  claim if succeeds {
+    is_inserted(formation.lines[result.0], result.1, student, neighbor, offset)
+  }
+
   index = formation.lines.find_where(line => line.places.has(neighbor))
     else fail refusal(formation.name, :not_marching(Who { student: neighbor }))
   line = formation.lines[index]
@@ -182,6 +202,12 @@ fn insert_beside(
 fn fill_gap(formation: Formation, student: Student, point: Point?) -> (Size, Line) {
   claim if succeeds {
     result.0 < formation.lines.size and is_line_with(formation.lines[result.0], result.1, student)
+  }
+
+  claim succeeds
+    == if point is some(at) { has_gap_at(formation, at) } else { gap_count(formation) == 1 }
+  claim if succeeds {
+    is_filled(formation.lines[result.0], result.1, student, point)
   }
 
   if point is none and formation.lines.sum(line => line.places.count(place => place is none)) > 1 {
@@ -237,6 +263,33 @@ spec fn can_repair(formation: Formation, student: Student, repair: Repair) -> Bo
   repair == :leave_gap or every line in formation.lines {
     if line.places.has(student) { others(line, student).size != 1 }
   }
+}
+
+spec fn can_add(draft: Drill, addition: Addition) -> Bool {
+  not draft.marchers.has(addition.student)
+    and draft.marchers.size < 1000
+    and has_formations(draft, addition.except.keys())
+    and every formation in draft.formations {
+      has_place(formation, addition.except.get(formation.name) else addition.place)
+    }
+}
+
+spec fn has_place(formation: Formation, placement: Placement) -> Bool {
+  match placement {
+    :before(neighbor) | :after(neighbor) => formation.lines.any(line => line.places.has(neighbor))
+    :gap_at(point) => has_gap_at(formation, point)
+    :only_gap => gap_count(formation) == 1
+  }
+}
+
+spec fn has_gap_at(formation: Formation, point: Point) -> Bool {
+  any line in formation.lines {
+    any place, holder in line.places { holder is none and line.point(place) == point }
+  }
+}
+
+spec fn gap_count(formation: Formation) -> Int {
+  formation.lines.sum(line => line.places.count(place => place is none))
 }
 
 spec fn has_formations(draft: Drill, names: [Name]) -> Bool {
@@ -303,6 +356,55 @@ spec fn is_line_with(before: Line, after: Line, student: Student) -> Bool {
     and after.to == before.to
     and after.places.has(student)
     and others(after, student) == others(before, student)
+}
+
+// Just one line changes. The student is where `placement` says in it, and joins its chain.
+spec fn is_placed(
+  before: Formation,
+  after: Formation,
+  student: Student,
+  placement: Placement,
+) -> Bool {
+  after.lines.size == before.lines.size and any i, line in after.lines {
+    after.lines == before.lines.with_item_at(i, line)
+      and is_placed_in(before.lines[i], line, student, placement)
+      and if follows.is_clear(before.follows) and not follows.mentions(before.follows, student) {
+        follows.is_joined(before.follows, after.follows, line.marchers(), student)
+      }
+  }
+}
+
+spec fn is_placed_in(before: Line, after: Line, student: Student, placement: Placement) -> Bool {
+  match placement {
+    :before(neighbor) => is_inserted(before, after, student, neighbor, 0)
+    :after(neighbor) => is_inserted(before, after, student, neighbor, 1)
+    :gap_at(point) => is_filled(before, after, student, point)
+    :only_gap => is_filled(before, after, student, none)
+  }
+}
+
+// The gaps are closed, and the student is just before the neighbor, or with an offset of 1, after.
+spec fn is_inserted(
+  before: Line,
+  after: Line,
+  student: Student,
+  neighbor: Student,
+  offset: Int,
+) -> Bool {
+  closed = before.places.filter(place => place is not none)
+  0 <= offset <= 1 and any at, holder in closed {
+    holder == neighbor
+      and after.places == closed[..at + offset] + [some(student)] + closed[at + offset..]
+  }
+}
+
+// The student has a gap, which is at `point` if there is one. Every other place is as it was.
+spec fn is_filled(before: Line, after: Line, student: Student, point: Point?) -> Bool {
+  after.from == before.from and after.to == before.to and any at, holder in before.places {
+    holder is none
+      and (point is none or point == before.point(at))
+      and after.places == before.places.with_item_at(at, student)
+  }
 }
 
 // The line's other marchers, in order and with no gaps.
