@@ -1,7 +1,7 @@
 // Changes who marches, across a whole drill. What these make is a draft, for `rules.approve` to
 // accept or refuse.
 import json { Json }
-import ./drill { Drill, Formation, Line, Name, Student }
+import ./drill { Drill, Formation, Line, Name, Spot, Student }
 import ./field { Point }
 import ./follows
 import ./rules { Fault, Problem, Refusal, Who }
@@ -417,4 +417,16 @@ spec fn is_swapped(before: Line, after: Line, student: Student, successor: Stude
   after.places.size == before.places.size and every i, place in before.places {
     after.places[i] == if place == student { successor } else { place }
   }
+}
+
+// ## What follows from that
+
+// Filling a gap moves nobody, and puts the newcomer on the very point that was asked for.
+pub proof fn filling_moves_nobody(before: Line, after: Line, student: Student, point: Point?) {
+  require is_filled(before, after, student, point)
+  claim every spot: Spot {
+    if before.holds(spot) { after.holds(spot) }
+  }
+
+  claim if point is some(at) { after.holds(Spot { student, at }) }
 }

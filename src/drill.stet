@@ -96,6 +96,6 @@ pub fn Formation.spots(self) -> List<Spot> {
   @lines.flat_map(line => line.spots())
 }
 
-spec fn Line.holds(self, spot: Spot) -> Bool {
+pub spec fn Line.holds(self, spot: Spot) -> Bool {
   any place, holder in @places { holder == spot.student and @point(place) == spot.at }
 }
