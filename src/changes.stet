@@ -1,5 +1,7 @@
 // Changes who marches, across a whole drill. What these make is a draft, for `rules.approve` to
 // accept or refuse.
+part fallbacks
+
 import json { Json }
 import ./drill { Drill, Formation, Line, Name, Spot, Student }
 import ./field { Point }

@@ -59,12 +59,15 @@ pub fn Line.spots(self) -> List<Spot> {
   claim result.map(spot => spot.student) == @marchers()
   claim result.size == @places.count(place => place is not none)
   claim every spot in result { @holds(spot) }
+  claim result == @first_spots(@places.size)
   claim every place, holder in @places {
     if holder is some(student) { result.has(Spot { student, at: @point(place) }) }
   }
 
   var spots = List<Spot>()
   for place, holder in @places {
+    invariant spots == @first_spots(place)
+
     if holder is some(student) { spots.push(Spot { student, at: @point(place) }) }
   }
 
@@ -93,9 +96,24 @@ pub fn Formation.spots(self) -> List<Spot> {
     }
   }
 
+  claim result == spots_in(@lines)
+
   @lines.flat_map(line => line.spots())
 }
 
 pub spec fn Line.holds(self, spot: Spot) -> Bool {
   any place, holder in @places { holder == spot.student and @point(place) == spot.at }
+}
+
+// The spots of the line's first `count` places.
+pub spec fn Line.first_spots(self, count: Int) -> [Spot] {
+  decreases count
+
+  if count <= 0 or count > @places.size { return [] }
+  student = @places[count - 1] else return @first_spots(count - 1)
+  @first_spots(count - 1) + [Spot { student, at: @point(count - 1) }]
+}
+
+pub spec fn spots_in(lines: [Line]) -> [Spot] {
+  lines.flat_map(line => line.first_spots(line.places.size))
 }

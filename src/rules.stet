@@ -26,7 +26,7 @@ spec fn can_be_formed(formation: Formation, marchers: [Student]) -> Bool {
     and can_be_followed(formation.follows, marchers)
 }
 
-spec fn has_one_spot_each(spots: [Spot], marchers: [Student]) -> Bool {
+pub spec fn has_one_spot_each(spots: [Spot], marchers: [Student]) -> Bool {
   spots.all_distinct(spot => spot.student)
     and every spot in spots { marchers.has(spot.student) }
     and every student in marchers {
@@ -34,15 +34,20 @@ spec fn has_one_spot_each(spots: [Spot], marchers: [Student]) -> Bool {
     }
 }
 
-spec fn shares_no_spot(spots: [Spot]) -> Bool { spots.all_distinct(spot => spot.at) }
+pub spec fn shares_no_spot(spots: [Spot]) -> Bool { spots.all_distinct(spot => spot.at) }
 
-spec fn can_be_followed(follows: [Follow], marchers: [Student]) -> Bool {
+pub spec fn can_be_followed(follows: [Follow], marchers: [Student]) -> Bool {
   follows.all_distinct(note => note.follower) and every note in follows {
     note.follower != note.leader and marchers.has(note.follower) and marchers.has(note.leader)
   }
 }
 
-spec fn is_within_stride(starts: [Spot], ends: [Spot], counts: Int, max_stride: Stride) -> Bool {
+pub spec fn is_within_stride(
+  starts: [Spot],
+  ends: [Spot],
+  counts: Int,
+  max_stride: Stride,
+) -> Bool {
   every start in starts {
     every end in ends {
       if start.student == end.student { is_in_reach(start.at, end.at, counts, max_stride) }
