@@ -22,7 +22,7 @@
 - A move that's exactly at the stride limit is allowed. With 0 counts nobody may move, and the first formation's counts limit nothing.
 - A place that falls halfway between two grid points takes the higher. Distances are shown rounded up to a hundredth of a step.
 - Followers may form a ring, and several may follow one leader. When a leader who follows nobody leaves, their followers' notes are dropped.
-- A newcomer between two marchers, one of whom follows the other, is put between them in the chain. At the end of a line, they extend the chain if the two nearest marchers are in one. Otherwise they get no note.
+- A newcomer between two marchers, one of whom follows the other, is put between them in the chain. At the end of a line, they extend the chain if the two nearest marchers are in one. Otherwise they get no note. If those two follow each other, a newcomer between them leads the later one in the line, and one at the end leads the nearer.
 - A substitute has to be one of the show's reserves, but any student can be added. A reserve who starts marching stops being one, and someone who leaves doesn't become one.
 - Sheets match formations by name, so one that's renamed shows as dropped and new. On a student's first sheet everything is new.
 - A student who has left can still read their own sheet, on which every formation is dropped. A reserve has no sheet until they march.

@@ -2,7 +2,7 @@
 // and brute force. Six students march in two lines through three formations.
 import ./changes { Addition, Placement, Removal, Repair, Substitution }
 import ./drill { Drill, Formation, Line, Name }
-import ./field
+import ./field { Point }
 import ./rules
 import ./samples { at, notes }
 import ./sheet
@@ -13,6 +13,7 @@ type Step =
   | remove(student: Id, repairs: [Repair; 3])
   | substitute(student: Id, reserve: Id)
   | add(student: Id, neighbor: Id, is_after: Bool)
+  | fill(student: Id, gaps: [u8; 3]?)  // Which gap of each formation, or none for the only one.
 
 // A 0 in `ids` is a gap.
 data Row { x: Int, y: Int, to_x: Int, to_y: Int, ids: List<Int> }
@@ -49,13 +50,32 @@ fn nearest(from: Int, to: Int, index: Int, size: Int) -> F64 {
   best
 }
 
+fn Row.point(self, index: Int) -> (F64, F64) {
+  (nearest(@x, @to_x, index, @ids.size), nearest(@y, @to_y, index, @ids.size))
+}
+
 fn Picture.where_is(self, id: Int) -> (F64, F64)? {
   line = try @rows.first_where(line => line.ids.has(id))
-  index = try line.ids.find(id)
-  (
-    nearest(line.x, line.to_x, index, line.ids.size),
-    nearest(line.y, line.to_y, index, line.ids.size),
-  )
+  line.point(try line.ids.find(id))
+}
+
+data Gap { row: Int, index: Int, point: (F64, F64) }
+
+fn Picture.gaps(self) -> List<Gap> {
+  var gaps = List<Gap>()
+  for row, line in @rows {
+    for index, id in line.ids {
+      if id == 0 { gaps.push(Gap { row, index, point: line.point(index) }) }
+    }
+  }
+
+  gaps
+}
+
+// Returns the point of one of the gaps. If there are none, it's a point that's in no line.
+fn Picture.gap_point(self, choice: u8) -> (F64, F64) {
+  gaps = @gaps()
+  if gaps.is_empty() { (9.0, 9.0) } else { gaps[Int(choice) % gaps.size].point }
 }
 
 fn can_be_marched(show: [Picture], reach: F64) -> Bool {
@@ -76,13 +96,18 @@ fn can_be_marched(show: [Picture], reach: F64) -> Bool {
   true
 }
 
-// Returns none if the step names the wrong people. A newcomer's notes aren't modeled.
+// Returns none if the step names the wrong people, or a gap that isn't there.
 fn modeled(take show: List<Picture>, step: Step) -> List<Picture>? {
   marching = show[0].rows.flat_map(line => line.ids)
   (leaving, joining) = match step {
     :remove(student, _) => (student, -1)
     :substitute(student, reserve) => (student, reserve)
     :add(student, neighbor, _) => (neighbor, student)
+    :fill(student, gaps) => return if marching.has(student) {
+      none
+    } else {
+      filled(show, student, gaps)
+    }
   }
 
   if not marching.has(leaving) or marching.has(joining) { return none }
@@ -105,11 +130,54 @@ fn modeled(take show: List<Picture>, step: Step) -> List<Picture>? {
       :add(_, _, is_after) => {
         line.ids.insert(place + Int(is_after), joining)
         line.ids.retain(id => id != 0)
+        picture.join_chain(joining)
       }
+      :fill(..) => {}
     }
   }
 
   show
+}
+
+fn filled(take show: List<Picture>, student: Int, choices: [u8; 3]?) -> List<Picture>? {
+  for i in 0..show.size {
+    edit picture = show[i]
+    gaps = picture.gaps()
+    if choices is none and gaps.size != 1 { return none }
+    wanted = picture.gap_point(if choices is some(chosen) { chosen[i] } else { 0 })
+    gap = try gaps.first_where(gap => gap.point == wanted)
+    picture.rows[gap.row].ids[gap.index] = student
+    picture.join_chain(student)
+  }
+
+  show
+}
+
+// The two marchers that count are the newcomer's neighbors, or at an end of the line, the nearest.
+fn Picture.join_chain(edit self, newcomer: Int) {
+  var file = (@rows.first_where(line => line.ids.has(newcomer))
+    else panic("they march")).ids.filter(id => id != 0)
+  if file.size < 3 { return }
+  if file.last() == newcomer { file.reverse() }
+  at = file.find(newcomer) else panic("they're in it")
+
+  if at > 0 {
+    for (behind, ahead) in [(file[at + 1], file[at - 1]), (file[at - 1], file[at + 1])] {
+      if @leaders.get(behind) != ahead { continue }
+      @leaders[behind] = newcomer
+      @leaders[newcomer] = ahead
+      return
+    }
+  } else if @leaders.get(file[2]) == file[1] {  // The newcomer is the line's new head.
+    if @leaders.get(file[1]) is some(leader) { @leaders[newcomer] = leader }
+    @leaders[file[1]] = newcomer
+  } else if @leaders.get(file[1]) == file[2] {  // The newcomer is its new tail.
+    for follower in @leaders.keys() {
+      if @leaders.get(follower) == file[1] { @leaders[follower] = newcomer }
+    }
+
+    @leaders[newcomer] = file[1]
+  }
 }
 
 fn passed_on(take leaders: Map<Int, Int>, gone: Int, heir: Int) -> Map<Int, Int> {
@@ -136,7 +204,15 @@ fn as_drill(show: [Picture], max_stride: drill.Stride) -> Drill {
   Drill { max_stride, marchers: [1, 2, 3, 4, 5, 6], formations }
 }
 
-fn changed(take draft: Drill, step: Step) -> rules.Sound {
+fn as_floats(point: Point) -> (F64, F64) {
+  (F64(point.x.units) / 100.0, F64(point.y.units) / 100.0)
+}
+
+fn as_steps(length: F64) -> field.Steps {
+  field.Steps.units((length * 100.0).to_int() else panic("it's on the field"))
+}
+
+fn changed(take draft: Drill, show: [Picture], step: Step) -> rules.Sound {
   match step {
     :remove(student, repairs) => {
       except = Map.of([0, 1, 2], i => (names[i], repairs[i]))
@@ -151,6 +227,17 @@ fn changed(take draft: Drill, step: Step) -> rules.Sound {
       place: Placement = if is_after { :after(neighbor) } else { :before(neighbor) }
       changes.add(edit draft, Addition { student, place })
     }
+    :fill(student, gaps) => {
+      var except = Map<Name, Placement>()
+      if gaps is some(chosen) {
+        for i, picture in show {
+          (x, y) = picture.gap_point(chosen[i])
+          except[names[i]] = :gap_at(at(as_steps(x), as_steps(y)))
+        }
+      }
+
+      changes.add(edit draft, Addition { student, place: :only_gap, except })
+    }
   }
 
   rules.approve(draft)
@@ -162,7 +249,7 @@ fn compare(steps: [Step], max_stride: drill.Stride) {
     expected = modeled(show, step)
     is_allowed =
       expected is some(next) and can_be_marched(next, F64(max_stride.units * counts) / 100.0)
-    sound = changed(sound.drill, step) catch _ {
+    sound = changed(sound.drill, show, step) catch _ {
       expect not is_allowed
       continue
     }
@@ -172,15 +259,13 @@ fn compare(steps: [Step], max_stride: drill.Stride) {
 
     sheets = sheet.positions(sound)
     for i in 0..show.size {
-      if step is :add(..) {
-        show[i].leaders =
-          Map.of(sound.drill.formations[i].follows, note => (note.follower, note.leader))
-      }
-
+      expect sound.drill.formations[i].lines
+          .flat_map(line => line.gaps())
+          .map(point => as_floats(point))
+        == show[i].gaps().map(gap => gap.point)
       for id in 1..=8 {
         position = sheets.get(id).map(positions => copy positions[i])
-        expect position.map(p => (F64(p.at.x.units) / 100.0, F64(p.at.y.units) / 100.0))
-          == show[i].where_is(id)
+        expect position.map(p => as_floats(p.at)) == show[i].where_is(id)
         expect position?.follows == show[i].leaders.get(id)
       }
     }
@@ -197,4 +282,17 @@ test "every respacing that follows an addition agrees with the model" {
     [added, :remove(each(1..8), [:respace, :respace, each(:respace, :leave_gap)])],
     each(1, 1.25, 3),
   )
+}
+
+test "every way to fill the gaps of one or two leavers agrees with the model" {
+  gaps: [Repair; 3] = [:leave_gap; 3]
+  choices = each<[u8; 3]?>(none, [0, 0, 0], [0, 1, 0], [1, 1, 1])
+  compare(
+    [:remove(each(1..7), gaps), :remove(each(1..8), gaps), :fill(7, choices), :fill(8, none)],
+    each(1, 3),
+  )
+}
+
+test "every pair of additions agrees with the model" {
+  compare([:add(7, each(1..7), each(false, true)), :add(8, each(1..8), each(false, true))], 3)
 }
