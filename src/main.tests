@@ -13,26 +13,26 @@ import ./samples
 
 with scenarios
 
-const admin_token: Str = "the admin's token for tests"
+pub const admin_token: Str = "the admin's token for tests"
 
 // The test database accepts any client, so its password is empty.
 with Keys, KeyChecks =
   FakeKeys.with_keys([("DATABASE_URL", "".bytes), ("ADMIN_TOKEN", admin_token.bytes)])
 
-fn with_server(scene: fn()) { test_db.run(main, database.Migrations.steps, scene) }
+pub fn with_server(scene: fn()) { test_db.run(main, database.Migrations.steps, scene) }
 
 fn with_token(name: Str, token: Str) -> TestClient {
   as_user(name).with_header("authorization", "Bearer {token}")
 }
 
-fn admin() -> TestClient { with_token("admin", admin_token) }
+pub fn admin() -> TestClient { with_token("admin", admin_token) }
 
 fn add_student(name: Str) -> Int {
   body = json.object().text("name", name).text("role", "student").finish()
   admin().post("/accounts", body).int_at("id")
 }
 
-fn signed_in(id: Int) -> TestClient {
+pub fn signed_in(id: Int) -> TestClient {
   with_token("account {id}", admin().post("/accounts/{id}/token", "").text_at("token"))
 }
 
@@ -54,12 +54,12 @@ test "the list of shows needs a token" {
 }
 
 // The admin's account is 1, so these are students 2 to 7.
-fn add_band() {
+pub fn add_band() {
   for name in ["Ann", "Bo", "Cy", "Di", "Ed", "Flo"] { _ = add_student(name) }
 }
 
 // Students 2 to 5 step forward by 4 twice, and may go as far as 8 each time.
-fn parade() -> Drill {
+pub fn parade() -> Drill {
   var draft = samples.parade()
   draft.marchers = [2, 3, 4, 5]
   for edit formation in draft.formations { formation.lines[0].places = [2, 3, 4, 5] }
@@ -67,7 +67,7 @@ fn parade() -> Drill {
   draft
 }
 
-fn add_show(draft: Drill) -> Reply {
+pub fn add_show(draft: Drill) -> Reply {
   admin().post("/shows", json.object().put("title", "Fall").put("drill", draft).finish())
 }
 
@@ -76,7 +76,7 @@ fn redraw(based_on: Int, draft: Drill) -> Reply {
     .put("/shows/1/drill", json.object().put("based_on", based_on).put("drill", draft).finish())
 }
 
-fn with_parade(scene: fn()) {
+pub fn with_parade(scene: fn()) {
   with_server(() => {
     add_band()
     expect add_show(parade()).status() == 201

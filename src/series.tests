@@ -1,0 +1,257 @@
+// Sends the server a series of changes to two shows. After each, what it serves has to be what
+// follows from the revisions, by a plain reading of the rules that doesn't call the sheet module.
+import json
+import keys { FakeKeys }
+import server/scenarios { Reply, TestClient, kill, start }
+import ./changes { Addition, Placement, Removal, Repair, Substitution }
+import ./drill { Drill, Student }
+import ./field
+import ./main { add_band, add_show, admin, admin_token, parade, signed_in, with_server }
+import ./rules
+import ./sheet { Change, Marked, Position, Sheet }
+
+with scenarios
+
+with Keys, KeyChecks =
+  FakeKeys.with_keys([("DATABASE_URL", "".bytes), ("ADMIN_TOKEN", admin_token.bytes)])
+
+type Id = Int where 2 <= it <= 7
+type Index = Int where 0 <= it <= 2
+
+type Action =
+  | remove(student: Id, repair: Repair, in_first: Repair)
+  | substitute(student: Id, reserve: Id)
+  | add(student: Id, after: Id?)
+  | redraw(Edit)
+  | reserve(Id)
+  | release(Id)
+  | restart
+
+type Edit = rename(Index) | swap(Index, Index) | recount(Index) | go_back(u8)
+
+// Each action goes with whether it's for the second show.
+type Actions = List<(Action, Bool)> where it.size <= 12
+
+// `drills[0]` is revision 1.
+data Show { id: Int, drills: List<Drill>, reserves: List<Student> = [] }
+
+fn Show.latest(self) -> Drill { @drills[@drills.size - 1] }
+
+// ## What the sheets should be
+
+fn Show.positions(self, student: Student, revision: Int) -> List<Position> {
+  var positions = List<Position>()
+  if revision == 0 { return positions }
+  for i, formation in @drills[revision - 1].formations {
+    spot = formation.spots().first_where(spot => spot.student == student) else continue
+    positions.push(Position {
+      number: i + 1,
+      formation: formation.name,
+      at: spot.at,
+      counts: formation.counts,
+      steps: if i == 0 { 0 } else { field.distance(positions[i - 1].at, spot.at) },
+      follows: formation.follows.first_where(note => note.follower == student)?.leader,
+    })
+  }
+
+  positions
+}
+
+// Returns the last revision that changed anything for the student.
+fn Show.last_change(self, student: Student) -> Int? {
+  for revision in reverse 1..=@drills.size {
+    if @positions(student, revision) != @positions(student, revision - 1) { return revision }
+  }
+
+  none
+}
+
+fn Show.sheet(self, student: Student, since: Int?) -> Sheet? {
+  revision = try @last_change(student)
+  earlier = @positions(student, since else revision - 1)
+  current = @positions(student, @drills.size)
+  Sheet {
+    title: "Fall",
+    student,
+    revision,
+    since: since else revision - 1,
+    positions: current.map(now => marked(earlier, now)),
+    dropped: earlier.filter(was => current.all(now => now.formation != was.formation)),
+  }
+}
+
+fn marked(earlier: [Position], now: Position) -> Marked {
+  was = earlier.last_where(was => was.formation == now.formation)
+    else return Marked { now, changes: [:new], was: none }
+  differences = Change.all.filter(change => match change {
+    :new => false
+    :number => was.number != now.number
+    :at => was.at != now.at
+    :counts => was.counts != now.counts
+    :steps => was.steps != now.steps
+    :follows => was.follows != now.follows
+  })
+
+  Marked { now, changes: differences, was: if was == now { none } else { was } }
+}
+
+fn Show.expect_sheet(self, client: TestClient, student: Student, since: Int?) {
+  query: Text = if since is some(revision) { "?since={revision}" } else { "" }
+  reply = client.get("/shows/{@id}/sheets/{student}{query}")
+  if @sheet(student, since) is some(expected) {
+    expect reply.body == json.encode(expected)
+  } else {
+    expect reply.status() == 404
+  }
+}
+
+// ## Taking an action
+
+// Posts a change to the latest revision.
+fn Show.post(self, route: Str, change: Str) -> Reply {
+  admin().post("/shows/{@id}/{route}", "\{\"based_on\":{@drills.size},{change[1..]}")
+}
+
+// The reply has to be a refusal unless `change` makes a drill that keeps the rules. model.tests
+// checks that it makes the right one.
+fn Show.follow(edit self, reply: Reply, change: fn(edit Drill) fails rules.Refusal) {
+  var draft = @latest()
+  sound = {
+    change(edit draft)
+    rules.approve(draft)
+  } catch refusal {
+    expect reply.status() == 422 and reply.json_at("problems") == json.encode(refusal.problems)
+    return
+  }
+
+  @drills.push(sound.drill)
+  @reserves.retain(id => not sound.drill.marchers.has(id))
+  revised = [2, 3, 4, 5, 6, 7].filter(id => @last_change(id) == @drills.size)
+  expect reply.int_at("revision") == @drills.size
+  expect reply.json_at("revised_sheets") == json.encode(revised)
+}
+
+fn Show.edited(self, change: Edit) -> Drill {
+  var draft = @latest()
+  match change {
+    :rename(i) => draft.formations[i].name += "'"
+    :swap(i, j) => draft.formations.swap(i, j)
+    :recount(i) => draft.formations[i].counts += 4
+    :go_back(choice) => draft = @drills[Int(choice) % @drills.size]
+  }
+
+  draft
+}
+
+fn Show.act(edit self, action: Action) {
+  match action {
+    :remove(student, repair, in_first) => {
+      except = Map.of_pairs([(@latest().formations[0].name, in_first)])
+      removal = Removal { student, repair, except }
+      @follow(@post("removals", json.encode(removal)), draft => changes.remove(edit draft, removal))
+    }
+    :substitute(student, reserve) => {
+      (substitution, reserves) = (Substitution { student, reserve }, @reserves)
+      @follow(
+        @post("substitutions", json.encode(substitution)),
+        draft => changes.substitute(edit draft, substitution, reserves),
+      )
+    }
+    :add(student, after) => {
+      place: Placement = if after is some(neighbor) { :after(neighbor) } else { :only_gap }
+      addition = Addition { student, place }
+      @follow(@post("additions", json.encode(addition)), draft => changes.add(edit draft, addition))
+    }
+    :redraw(change) => {
+      redrawn = @edited(change)
+      body = json.object().put("based_on", @drills.size).put("drill", redrawn).finish()
+      @follow(admin().put("/shows/{@id}/drill", body), draft => draft = redrawn)
+    }
+    :reserve(student) => {
+      is_marching = @latest().marchers.has(student)
+      expect admin().put("/shows/{@id}/reserves/{student}", "").status()
+        == if is_marching { 409 } else { 204 }
+      if not is_marching { _ = @reserves.push_unique(student) }
+    }
+    :release(student) => {
+      expect admin().delete("/shows/{@id}/reserves/{student}").status()
+        == if @reserves.has(student) { 204 } else { 404 }
+      @reserves.retain(id => id != student)
+    }
+    :restart => {
+      kill()
+      start([])
+    }
+  }
+}
+
+// Returns the shows as they end up.
+fn compare(actions: [(Action, Bool)]) -> List<Show> {
+  add_band()
+  students = [2, 3, 4, 5, 6, 7].map(id => (id, signed_in(id)))
+  var shows =
+    List.filled_by(2, _ => Show { id: add_show(parade()).int_at("show"), drills: [parade()] })
+  for (action, is_second) in actions {
+    edit show = shows[Int(is_second)]
+    show.act(action)
+    for (id, client) in students { show.expect_sheet(client, id, none) }
+
+    stored = json.decode<Drill>(admin().get("/shows/{show.id}").json_at("drill"))
+    reserves =
+      json.decode<List<Student>>(admin().get("/shows/{show.id}/reserves").json_at("reserves"))
+    expect stored == show.latest() and reserves == show.reserves.sorted()
+    expect reserves.all(id => not stored.marchers.has(id))
+  }
+
+  for show in shows {
+    expect admin().get("/shows/{show.id}/reserves").json_at("reserves")
+      == json.encode(show.reserves.sorted())
+    for i, drawn in show.drills {
+      expect admin().get("/shows/{show.id}?revision={i + 1}").json_at("drill") == json.encode(drawn)
+    }
+
+    for (id, client) in students {
+      for since in 0..=show.drills.size { show.expect_sheet(client, id, since) }
+    }
+  }
+
+  shows
+}
+
+test "sheets and reserves follow from the revisions, after any series of changes" (
+  actions: Actions,
+) {
+  set_time_limit(5m)
+  with_server(() => _ = compare(actions))
+}
+
+// Drawn series are short, and many of their changes are refused. All of these are made.
+test "sheets and reserves follow from the revisions, through a whole season" {
+  season: List<Action> = [
+    :reserve(6),
+    :reserve(7),
+    :substitute(3, 6),
+    :remove(4, :leave_gap, :leave_gap),
+    :add(7, none),
+    :redraw(:recount(0)),
+    :redraw(:recount(0)),
+    :redraw(:swap(0, 1)),
+    :redraw(:rename(2)),
+    :remove(2, :respace, :leave_gap),
+    :restart,
+    :add(3, 7),
+    :reserve(4),
+    :reserve(2),
+    :release(2),
+    :redraw(:go_back(0)),
+    :redraw(:go_back(0)),
+    :remove(5, :respace, :respace),
+  ]
+  with_server(() => {
+    shows = compare(
+      [(Action.reserve(6), true), (Action.remove(2, :respace, :respace), true)]
+        + season.map(action => (action, false))
+    )
+    expect shows.map(show => show.drills.size) == [13, 2]
+  })
+}
