@@ -1,5 +1,6 @@
 // The tables. `stet test` checks every statement in the program against them.
 import server/db
+import server/db_rules
 import server/idempotency_sql
 
 pub type Migrations {}
@@ -61,5 +62,26 @@ pub Migrations is db.Schema {
         create index sheet_by_student on sheet (student_id, show_id)
         """,
     ),
+    // The handlers keep these rules themselves. An older build does too, so it can ignore them.
+    // This one is stated on the show, so that a write reads its drill once and not for each
+    // reserve.
+    db_rules.always(
+      "no_reserve_is_marching",
+      "show",
+      """
+        not exists (select 1 from reserve where reserve.show_id = show.id and reserve.student_id in (
+          select jsonb_array_elements_text(revision.drill -> 'marchers')::bigint from revision
+          where revision.show_id = show.id and revision.number = show.revision))
+        """,
+    ).ignorable(),
+    db_rules.always(
+      "show_is_at_latest_revision",
+      "show",
+      "show.revision = (select max(number) from revision where revision.show_id = show.id)",
+    ).ignorable(),
+    db_rules.on_update("revision_is_never_altered", "revision", "false").ignorable(),
+    db_rules.on_delete("revision_is_never_deleted", "revision", "false").ignorable(),
+    db_rules.on_update("sheet_is_never_altered", "sheet", "false").ignorable(),
+    db_rules.on_delete("sheet_is_never_deleted", "sheet", "false").ignorable(),
   ]
 }

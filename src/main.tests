@@ -1,6 +1,7 @@
 // These tests run the real server beside an empty database, on a simulated network and clock.
 import json
 import keys { FakeKeys }
+import sql
 import tasks
 import server/access_test { Customer }
 import server/db { Schema }
@@ -209,6 +210,61 @@ test "a reserve can be substituted once, and whoever left isn't a reserve" {
     expect substitute(1, 3, 6).status() == 200 and places_in(2) == "[2,6,4,5]"
     expect admin().get("/shows/1/reserves").json_at("reserves") == "[]"
     expect substitute(2, 4, 6).status() == 422 and substitute(2, 4, 3).status() == 422
+  })
+}
+
+test "a student who is made a reserve and a marcher at once ends up only marching" {
+  with_parade(() => {
+    addition = `{"based_on":1,"student":6,"place":{"after":3}}`
+    statuses = simulate(only: [], () => tasks.map_index(3, i => {
+      reply = if i == 1 { admin().post("/shows/1/additions", addition) } else { add_reserve(6) }
+      reply.status()
+    }))
+
+    expect statuses[1] == 200 and [statuses[0], statuses[2]].all(status => status is 204 | 409)
+    expect stored_drill().marchers.has(6)
+    expect admin().get("/shows/1/reserves").json_at("reserves") == "[]"
+  })
+}
+
+test "a reserve who is substituted and released at once is only one of those" {
+  with_parade(() => {
+    _ = add_reserve(6)
+    statuses = simulate(only: [], () => tasks.map_index(2, i => {
+      reply = if i == 0 { substitute(1, 3, 6) } else { admin().delete("/shows/1/reserves/6") }
+      reply.status()
+    }))
+
+    expect statuses == if stored_drill().marchers.has(6) { [200, 404] } else { [422, 204] }
+    expect admin().get("/shows/1/reserves").json_at("reserves") == "[]"
+  })
+}
+
+// Sends a statement straight to the database, and returns why it was refused.
+fn refusal_of(statement: sql.Statement) -> Text {
+  with db.Pool = db.new_pool(), db.Db = test_db.of_scene() {
+    db.transaction(tx => tx.execute(statement)) catch refusal { return "{refusal}" }
+  }
+
+  "it was saved"
+}
+
+test "the database refuses a marching reserve, half a change, and any rewriting of the past" {
+  with_parade(() => {
+    expect add_reserve(6).status() == 204 and redraw(1, parade()).status() == 200
+    expect refusal_of("insert into reserve values (1, 2)").contains("no_reserve_is_marching")
+    expect refusal_of("""
+      with moved as (update show set revision = 3)
+      insert into revision (show_id, number, kind, made_by, drill)
+      values (1, 3, 'drawn', 1, jsonb_build_object('marchers', array[6]))
+      """)
+      .contains("no_reserve_is_marching")
+    expect refusal_of("update show set revision = 1").contains("show_is_at_latest_revision")
+    expect refusal_of("update revision set made_by = 2").contains("revision_is_never_altered")
+    expect refusal_of("update sheet set positions = '[]'").contains("sheet_is_never_altered")
+    expect refusal_of("delete from sheet").contains("sheet_is_never_deleted")
+    expect redraw(2, parade()).status() == 200
+    expect refusal_of("delete from revision where number = 2").contains("revision_is_never_deleted")
   })
 }
 
