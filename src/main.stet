@@ -14,8 +14,13 @@ import ./casting
 import ./database
 import ./refusals
 import ./reserves
+import ./revisions
 import ./sheets
 import ./shows
+
+// A new route can't skip the test for a stale revision, or issue sheets without saving a drill.
+claim never uses revisions.save except [revisions.create, revisions.revise]
+claim never uses sheets.issue except [revisions.save]
 
 fn add_routes(edit router: http.Router<Text>) {
   accounts.add_routes(edit router)

@@ -185,6 +185,34 @@ test "a retry gets the first reply, even if that was lost" {
   })
 }
 
+// Returns all that staff can read of the first show, apart from the times of its revisions.
+fn whole_show() -> List<Text> {
+  paths: List<Text> = ["", "/reserves", "/sheets/2", "/sheets/3", "/sheets/4", "/sheets/5"]
+  paths.map(path => admin().get("/shows/1{path}").body)
+}
+
+test "whatever fails, a change is saved with its sheets and reserves, or not at all" {
+  set_time_limit(5m)
+  with_parade(() => {
+    _ = add_reserve(6)
+    before = whole_show()
+    reply = simulate(() => substitute(1, 3, 6))
+    expect becomes_true(5m, () => admin().get("/shows/1").end is :status(200))
+
+    if stored_drill() == parade() {
+      expect reply.end is not :status(200) and whole_show() == before
+      expect admin().get("/shows/1/sheets/6").status() == 404
+      expect substitute(1, 3, 6).status() == 200
+    }
+
+    expect [0, 1, 2].all(i => places_in(i) == "[2,6,4,5]")
+    expect admin().get("/shows/1/revisions").int_at("items.size") == 2
+    expect admin().get("/shows/1/reserves").json_at("reserves") == "[]"
+    expect [2, 3, 4, 5, 6].map(id => admin().get("/shows/1/sheets/{id}").int_at("revision"))
+      == [1, 2, 2, 1, 2]
+  })
+}
+
 fn substitute(based_on: Int, student: Int, reserve: Int) -> Reply {
   body = json.object().put("based_on", based_on).put("student", student).put("reserve", reserve)
   admin().post("/shows/1/substitutions", body.finish())

@@ -66,6 +66,15 @@ pub fn revise(
   kind: Kind,
   change: pure fn(edit Drill) fails Refusal,
 ) -> Saved {
+  // What's saved comes straight after the revision that its author saw, under the show's lock.
+  claim before save(_, _, locked, _, _) {
+    lock_show(_, _, show_id) returned locked
+      and locked.revision == based_on
+      and load(_, _, locked.id, based_on) returned _
+  }
+
+  claim if succeeds { save(_, _, _, _, _) returned result }
+
   show = lock_show(edit tx, staff, show_id)
   if show.revision != based_on {
     fail error.conflict("the show is at revision {show.revision}", code: "stale_revision")
@@ -83,6 +92,12 @@ pub fn revise(
 }
 
 fn save(edit tx: Tx, staff: Staff<Text>, show: Show, kind: Kind, sound: Sound) -> Saved {
+  // No drill is saved without its sheets.
+  claim if succeeds {
+    result.revision == show.revision + 1
+      and sheets.issue(_, _, show.id, result.revision, sound) returned result.revised_sheets
+  }
+
   accounts.require_students(edit tx, staff, sound.drill.marchers)
   number = show.revision + 1
   tx.save(access.shows(staff), show, Show { ..show, revision: number })
