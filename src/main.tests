@@ -72,7 +72,7 @@ pub fn add_show(draft: Drill) -> Reply {
   admin().post("/shows", json.object().put("title", "Fall").put("drill", draft).finish())
 }
 
-fn redraw(based_on: Int, draft: Drill) -> Reply {
+pub fn redraw(based_on: Int, draft: Drill) -> Reply {
   admin()
     .put("/shows/1/drill", json.object().put("based_on", based_on).put("drill", draft).finish())
 }
@@ -131,7 +131,7 @@ test "a change to an old revision is refused" {
   })
 }
 
-fn remove(based_on: Int, student: Int, repair: Str) -> Reply {
+pub fn remove(based_on: Int, student: Int, repair: Str) -> Reply {
   body = json.object().put("based_on", based_on).put("student", student).put("repair", repair)
   admin().post("/shows/1/removals", body.finish())
 }
@@ -218,7 +218,7 @@ fn substitute(based_on: Int, student: Int, reserve: Int) -> Reply {
   admin().post("/shows/1/substitutions", body.finish())
 }
 
-fn add_reserve(student: Int) -> Reply { admin().put("/shows/1/reserves/{student}", "") }
+pub fn add_reserve(student: Int) -> Reply { admin().put("/shows/1/reserves/{student}", "") }
 
 test "a reserve is a student who isn't marching" {
   with_parade(() => {
