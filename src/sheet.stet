@@ -28,7 +28,18 @@ pub fn positions(sound: Sound) -> Map<Student, List<Position>> {
       is_sheet_of(student, sound.drill.formations[..index], sheet)
     }
 
+    spec before = sheets
     add_formation(edit sheets, formation)
+
+    // Every marcher has a spot, so every sheet has grown.
+    prove every student, sheet in sheets {
+      is_sheet_of(student, sound.drill.formations[..index + 1], sheet)
+    } by {
+      prove rules.has_one_spot_each(formation.spots(), sound.drill.marchers)
+      if formation.spots().first_where(spot => spot.student == student) is some(spot) {
+        extends_sheet(sound.drill.formations, index, before[student], sheet, spot)
+      }
+    }
   }
 
   sheets
@@ -80,6 +91,19 @@ spec fn is_extended(
     and after[before.size].number == after.size
     and is_position_in(formation, spot.student, after[before.size])
     and is_measured(before.last()?.at, after[before.size])
+}
+
+proof fn extends_sheet(
+  formations: [Formation],
+  index: Size,
+  before: [Position],
+  after: [Position],
+  spot: Spot,
+) {
+  require index < formations.size
+  require is_sheet_of(spot.student, formations[..index], before)
+  require is_extended(before, after, spot, formations[index])
+  claim is_sheet_of(spot.student, formations[..index + 1], after)
 }
 
 // The sheet has the student's position in each of the formations, in order.
