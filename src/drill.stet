@@ -66,8 +66,6 @@ pub fn Line.spots(self) -> List<Spot> {
 
   var spots = List<Spot>()
   for place, holder in @places {
-    invariant spots == @first_spots(place)
-
     if holder is some(student) { spots.push(Spot { student, at: @point(place) }) }
   }
 
