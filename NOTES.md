@@ -14,6 +14,8 @@
 5. Nobody is told to follow someone who isn't marching, or themselves, or two people.
 6. A change is made to the whole show or not at all, and never overwrites a change that its author hasn't seen.
 7. A student's sheet marks everything that changed for them, and no other student can read it.
+8. A show's reserve is never also marching in it.
+9. A stored revision or sheet is never altered or deleted.
 
 ## Other rules
 - Respacing a line closes all of its gaps, including older ones.
@@ -26,4 +28,6 @@
 - A substitute has to be one of the show's reserves, but any student can be added. A reserve who starts marching stops being one, and someone who leaves doesn't become one.
 - Sheets match formations by name, so one that's renamed shows as dropped and new. On a student's first sheet everything is new.
 - A student who has left can still read their own sheet, on which every formation is dropped. A reserve has no sheet until they march.
+- A student who has a sheet sees the show's latest revision number, so they can tell that it has changed, but not for whom. Their printed sheet names those they follow.
+- The limit of 2,000 places in a formation is only for uploads. Additions can pass it, and that drill then can't be uploaded again without dropping some gaps.
 - All staff share all shows: one server is for one band. Accounts, shows and revisions are never deleted.

@@ -78,11 +78,28 @@ A show has up to 1,000 marchers and 200 formations, with coordinates from -1000 
 - Every note names two different marchers, and nobody has two leaders.
 - No two formations have the same name.
 
-**Proved.**
-- A line's first and last places are its endpoints. The others are on the nearest grid points to even spacing, and in order.
-- A removal, a substitution or an addition keeps every line's endpoints and the order of its other marchers, and leaves other lines alone.
-- A substitution, or leaving a gap, moves nobody else. Respacing after a removal leaves no gap in a line that still has marchers.
-- After a removal, the leaver's followers follow the leaver's leader, unless they'd follow themselves. Everyone else's notes are kept.
-- Given two lists of positions, with one for each formation, a position is marked exactly when it differs from the earlier list's. Drawing those lists up from the drill is only tested.
+**Checked by the database at each commit.** No reserve is marching in their show. A show is at its highest revision. No stored revision or sheet is altered or deleted.
 
-**Only tested.** Where a newcomer goes, the notes after a substitution or an addition, which fields a mark names, the printed sheet, saving and loading, who may read what, and changes that race or are retried. Series of changes are compared with a plain model, and test/largest.py runs the largest show through the built program.
+**Proved of a drill and its changes.**
+- A line's first and last places are its endpoints. The others are on the nearest grid points to even spacing, and in order. A formation's spots are just its lines' filled places.
+- A removal, a substitution or an addition keeps every line's endpoints and the order of its other marchers, and leaves other lines alone.
+- A substitution, leaving a gap or filling one moves nobody else. Respacing after a removal leaves no gap in a line that still has marchers.
+- A newcomer is in the gap that was asked for, or just before or after the marcher who was named, with that line's gaps closed.
+- After a removal, the leaver's followers follow the leaver's leader, unless they'd follow themselves. A substitute takes over the leaver's notes, and a newcomer joins a chain as NOTES.md says. Everyone else's notes are kept.
+- A change reaches the check above unless it names the wrong student, or a formation, neighbor or gap that isn't there, says `only_gap` where there are several, would leave one marcher to hold a respaced line, or would pass 1,000 marchers.
+- If a drill passed that check, it still does after leaving gaps, or substituting someone who isn't marching. That a valid respacing or addition passes it is only tested.
+
+**Proved of sheets.**
+- Each marcher's positions are the drill's: one for each formation, in order, with its name, their spot, its counts, the distance from their last spot, and their leader.
+- Given everyone's latest sheets, a revision issues one to just those whose positions differ, and an empty one to whoever has left.
+- Given an earlier sheet and the current one, a mark names exactly the fields that differ, and `was` is the earlier position. A position is new exactly when its formation wasn't on the earlier sheet, and dropped exactly when it isn't on the current one.
+
+**Proved of saving.** A change is saved only after the call that locks the show has found it at revision `based_on`. A save succeeds only once sheets have been issued from the same drill.
+
+**Where the proofs stop.** They cover calls that return, and not one that panics or runs out of memory. They can't see what a SQL statement does, or that a route passes on the right request and caller. So these are **only tested**:
+- Storing and finding drills, sheets and reserves. src/series.tests sends drawn series of changes to two shows, and compares `revised_sheets`, the reserves, and each student's sheet since every revision with what follows from the drills.
+- That a change is saved whole or not at all, under crashes and lost connections, and when changes race or are retried.
+- Who may read what. src/privacy.tests plays scenes twice with a difference in one student's sheet, and compares the other students' replies on every route, but not how long they take.
+- The printed sheet, a chart's gaps, and which problems a refusal lists.
+
+src/model.tests also compares series of changes with a plain model, and test/largest.py runs the largest show through the built program.
