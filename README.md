@@ -86,13 +86,13 @@ A show has up to 1,000 marchers and 200 formations, with coordinates from -1000 
 - A substitution, leaving a gap or filling one moves nobody else. Respacing after a removal leaves no gap in a line that still has marchers.
 - A newcomer is in the gap that was asked for, or just before or after the marcher who was named, with that line's gaps closed.
 - After a removal, the leaver's followers follow the leaver's leader, unless they'd follow themselves. A substitute takes over the leaver's notes, and a newcomer joins a chain as NOTES.md says. Everyone else's notes are kept.
-- A change reaches the check above unless it names the wrong student, or a formation, neighbor or gap that isn't there, says `only_gap` where there are several, would leave one marcher to hold a respaced line, or would pass 1,000 marchers.
+- A removal, a substitution or an addition makes a drill for the check above, unless it names the wrong student, or a formation, neighbor or gap that isn't there, says `only_gap` where there are several, would leave one marcher to hold a respaced line, or would pass 1,000 marchers.
 - If a drill passed that check, it still does after leaving gaps, or substituting someone who isn't marching. That a valid respacing or addition passes it is only tested.
 
 **Proved of sheets.**
 - Each marcher's positions are the drill's: one for each formation, in order, with its name, their spot, its counts, the distance from their last spot, and their leader.
 - Given everyone's latest sheets, a revision issues one to just those whose positions differ, and an empty one to whoever has left.
-- Given an earlier sheet and the current one, a mark names exactly the fields that differ, and `was` is the earlier position. A position is new exactly when its formation wasn't on the earlier sheet, and dropped exactly when it isn't on the current one.
+- Given an earlier sheet and the current one, a mark names exactly the fields that differ, and if any do, `was` is the earlier position. A position is new exactly when its formation wasn't on the earlier sheet, and dropped exactly when it isn't on the current one.
 
 **Proved of saving.** A change is saved only after the call that locks the show has found it at revision `based_on`. A save succeeds only once sheets have been issued from the same drill.
 
