@@ -46,6 +46,13 @@ test "only staff hand out tokens, and a new token ends the last one" {
   })
 }
 
+test "the admin's token is a setting, so a request can't replace it" {
+  with_server(() => {
+    refused = admin().post("/accounts/1/token", "")
+    expect refused.status() == 409 and refused.text_at("code") == "token_is_a_setting"
+  })
+}
+
 test "the list of shows needs a token" {
   with_server(() => {
     expect admin().get("/shows").int_at("items.size") == 0
