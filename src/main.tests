@@ -53,6 +53,31 @@ test "the admin's token is a setting, so a request can't replace it" {
   })
 }
 
+type AccountId = Int where 1 <= it <= 3
+type Replacements = List<AccountId> where it.size <= 6
+
+test "every kind of account has one token that works, which is its newest" (ids: Replacements) {
+  with_server(() => {
+    _ = add_student("Ann")
+    _ = admin().post("/accounts", `{"name":"Max","role":"staff"}`)
+    var issued: List<(Int, Text)> = [(1, admin_token)]
+    for id in ids {
+      reply = admin().post("/accounts/{id}/token", "")
+      if reply.status() == 201 { issued.push((id, reply.text_at("token"))) }
+
+      for i, (account, token) in issued {
+        is_newest = issued[i + 1..].all(((later, _)) => later != account)
+        expect with_token("caller", token).get("/accounts").status()
+          == if is_newest { 200 } else { 401 }
+      }
+    }
+
+    expect [2, 3].all(
+      id => issued.count(((account, _)) => account == id) == ids.count(asked => asked == id)
+    )
+  })
+}
+
 test "the list of shows needs a token" {
   with_server(() => {
     expect admin().get("/shows").int_at("items.size") == 0
