@@ -16,6 +16,7 @@
 7. A student's sheet marks everything that changed for them, and no other student can read it.
 8. A show's reserve is never also marching in it.
 9. A stored revision or sheet is never altered or deleted.
+10. An account has at most one token that works.
 
 ## Other rules
 - Respacing a line closes all of its gaps, including older ones.

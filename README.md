@@ -42,7 +42,7 @@ Each takes a bearer token. Staff may use them all.
 | Route | What it does |
 |-|-|
 | `POST /accounts` | Adds a `student` or `staff` account |
-| `POST /accounts/:id/token` | Gives the account a new token, which ends its last |
+| `POST /accounts/:id/token` | Gives the account a new token, which ends its last. The admin's is only replaced by changing ADMIN_TOKEN, and gets 409 here |
 | `POST /shows` | Stores a `title` and a `drill` |
 | `GET /shows/:id` | The drill. `?revision=N` gives an earlier one |
 | `GET /shows/:id/formations/:number` | The spots and gaps of one formation, counting from 1. It takes `?revision=N` too |

@@ -83,5 +83,14 @@ pub Migrations is db.Schema {
     db_rules.on_delete("revision_is_never_deleted", "revision", "false").ignorable(),
     db_rules.on_update("sheet_is_never_altered", "sheet", "false").ignorable(),
     db_rules.on_delete("sheet_is_never_deleted", "sheet", "false").ignorable(),
+    // The admin's token is a setting. A stored one would outlast a change of that.
+    db.step(
+      "admin_has_no_stored_token",
+      """
+        update account set token_hash = null where id = 1;
+        alter table account add constraint admin_has_no_stored_token
+          check (id <> 1 or token_hash is null)
+        """,
+    ).ignorable(),
   ]
 }

@@ -53,6 +53,19 @@ test "the admin's token is a setting, so a request can't replace it" {
   })
 }
 
+test "an upgrade ends a token that was stored for the admin, and no other" {
+  earlier = database.Migrations.steps[..13]  // those before admin_has_no_stored_token
+  inserts: [Sql] = [
+    "update account set token_hash = 'one'",
+    "insert into account (name, role, token_hash) values ('Max', 'staff', 'two')",
+  ]
+  test_db.run(main, earlier, inserts: inserts, () => {
+    expect test_db.rows("select name from account where token_hash is not null") == [["Max"]]
+    expect refusal_of("update account set token_hash = 'one' where id = 1") == "a value is invalid"
+    expect refusal_of("update account set token_hash = 'one' where id = 2") == "it was saved"
+  })
+}
+
 type AccountId = Int where 1 <= it <= 3
 type Replacements = List<AccountId> where it.size <= 6
 
