@@ -9,6 +9,7 @@ import server/scenarios {
   Reply, TestClient, anonymous, as_user, becomes_true, day, kill, start, wait,
 }
 import server/test_db
+import ./changes
 import ./drill { Drill }
 import ./samples
 
@@ -457,5 +458,23 @@ test "a formation's chart has its spots and its gaps" {
     expect chart.json_at("gaps") == `[{"x":2.00,"y":4.00}]`
     expect admin().get("/shows/1/formations/2?revision=1").json_at("gaps") == "[]"
     expect [0, 4].all(number => admin().get("/shows/1/formations/{number}").status() == 404)
+  })
+}
+
+test "an addition can name its gap in each of 200 formations, in any language" {
+  with_server(() => {
+    add_band()
+    formations = List.filled_by(200, i => {
+      samples.formation("行".repeat(97) + i.zero_pad(3), 8, [samples.rank(100, 300, [2, 0, 0, 3])])
+    })
+
+    expect add_show(Drill { max_stride: 1, marchers: [2, 3], formations }).status() == 201
+    except = Map.of(formations, formation => {
+      (formation.name, changes.Placement.gap_at(samples.at(200, 100)))
+    })
+
+    body = json.object().put("based_on", 1).put("student", 4).put("place", "only_gap")
+    expect admin().post("/shows/1/additions", body.put("except", except).finish()).status() == 200
+    expect places_in(199) == "[2,null,4,3]"
   })
 }
