@@ -13,6 +13,11 @@ TOKEN = "the-admin-token-for-this-script"
 
 def call(method, path, body=None, status=200, quiet=False):
     data = None if body is None else json.dumps(body, separators=(",", ":")).encode()
+    text = send(method, path, data, status, quiet)
+    return json.loads(text) if text.startswith("{") else text
+
+
+def send(method, path, data=None, status=200, quiet=False):
     headers = {"authorization": f"Bearer {TOKEN}", "content-type": "application/json"}
     request = urllib.request.Request(os.environ["URL"] + path, data, headers, method=method)
     started = time.monotonic()
@@ -24,7 +29,7 @@ def call(method, path, body=None, status=200, quiet=False):
     assert reply.status == status, (method, path, reply.status, text[:500])
     if not quiet:
         print(f"{time.monotonic() - started:5.2f} s  {method} {path}, {len(data or '')} bytes")
-    return json.loads(text) if text.startswith("{") else text
+    return text
 
 
 def wait_until_up():
@@ -53,6 +58,40 @@ def drill(marchers, line_size):
         "follows": [{"follower": b, "leader": a} for a, b in zip(marchers, marchers[1:])],
     } for number in range(FORMATIONS)]
     return {"max_stride": 1, "marchers": marchers, "formations": formations}
+
+
+def wide_name(number):
+    """Each character takes 12 bytes, as Python's JSON escapes it."""
+    return "🎺" * 99 + chr(0x1F400 + number)
+
+
+def send_widest_bodies(band):
+    """No request that's within the limits is too large, and what's served can be sent back."""
+    def solo(y, student):
+        return {"from": {"x": -1000, "y": y}, "to": {"x": -1000, "y": y}, "places": [student]}
+
+    lines = [solo(-1000 + row / 4, student) for row, student in enumerate(band + [None] * MARCHERS)]
+    ring = [{"follower": b, "leader": a} for a, b in zip(band, band[1:] + band[:1])]
+    names = [wide_name(number) for number in range(FORMATIONS)]
+    widest = {"max_stride": 100, "marchers": band, "formations": [
+        {"name": name, "counts": 10_000, "lines": lines, "follows": ring} for name in names
+    ]}
+
+    call("POST", "/accounts", {"name": wide_name(0), "role": "student"}, 201)
+    show = f"/shows/{call('POST', '/shows', {'title': wide_name(0), 'drill': widest}, 201)['show']}"
+    call("POST", f"{show}/removals", {
+        "based_on": 1, "student": band[0], "repair": "respace",
+        "except": dict.fromkeys(names, "leave_gap"),
+    })
+    call("POST", f"{show}/additions", {
+        "based_on": 2, "student": band[0], "place": "only_gap",
+        "except": dict.fromkeys(names, {"gap_at": lines[-1]["from"]}),
+    })
+
+    # The server writes each length with two decimals, so this is longer than the upload was.
+    _, served = send("GET", f"{show}?revision=1").split(',"drill":')
+    send("PUT", f"{show}/drill", ('{"based_on":3,"drill":' + served).encode())
+    assert send("GET", show).endswith(served)
 
 
 def main():
@@ -94,6 +133,8 @@ def main():
     sheet = call("GET", f"/shows/1/sheets/{band[500]}")
     assert [marked["changes"] for marked in sheet["positions"]] == [["at"]] * FORMATIONS
     assert call("GET", f"/shows/1/sheets/{band[500]}/text").count("(was ") == FORMATIONS
+
+    send_widest_bodies(band)
 
 
 server = subprocess.Popen([os.environ["PROGRAM"]], env=os.environ | {"ADMIN_TOKEN": TOKEN})
