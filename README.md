@@ -68,7 +68,7 @@ Students may use these, and see only their own:
 | `GET /shows/:id/sheets/:student` | The sheet, with its latest changes marked. `?since=N` marks all since revision N |
 | `GET /shows/:id/sheets/:student/text` | The same, for printing |
 
-A show has up to 1,000 marchers and 200 formations, with coordinates from -1000 to 1000, up to 10,000 counts in a move, and a stride limit of up to 100. An upload has up to 32 MiB, and 2,000 places in a formation. NOTES.md has the finer rules.
+A show has up to 1,000 marchers and 200 formations, with coordinates from -1000 to 1000, up to 10,000 counts in a move, and a stride limit of up to 100. An upload has up to 64 MiB, and 2,000 places in a formation. NOTES.md has the finer rules.
 
 ## What's proved and what's tested
 

@@ -9,9 +9,12 @@ import ./reserves
 import ./revisions { Saved }
 
 pub fn add_routes(edit router: http.Router<Text>) {
-  router.change("POST /shows/:id/removals", remove)
-  router.change("POST /shows/:id/substitutions", substitute)
-  router.change("POST /shows/:id/additions", add)
+  // An `except` that names every formation can take 250 KB.
+  router.with(http.Options { max_body: 1 << 20 }, group => {
+    group.change("POST /shows/:id/removals", remove)
+    group.change("POST /shows/:id/substitutions", substitute)
+    group.change("POST /shows/:id/additions", add)
+  })
 }
 
 // A change, and the revision that its author was looking at.

@@ -15,7 +15,9 @@ pub fn add_routes(edit router: http.Router<Text>) {
   router.query("GET /shows/:id", get_show)
   router.query("GET /shows/:id/formations/:number", get_chart)
   router.query("GET /shows/:id/revisions", list_revisions)
-  router.with(http.Options { max_body: 32 << 20 }, group => {
+
+  // Any drill that's served has to fit, and the largest takes under 52 MB with the longest ids.
+  router.with(http.Options { max_body: 64 << 20 }, group => {
     group.change("POST /shows", add_show)
     group.change("PUT /shows/:id/drill", redraw)
   })
