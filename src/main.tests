@@ -478,3 +478,24 @@ test "an addition can name its gap in each of 200 formations, in any language" {
     expect places_in(199) == "[2,null,4,3]"
   })
 }
+
+test "an addition can't make a drill that's too large to upload again" {
+  with_server(() => {
+    add_band()
+    gaps = List.filled(998, 0)
+    lines = [samples.rank(0, 6, [2, 3, 4]), samples.rank(2, 999, gaps), samples.rank(4, 999, gaps)]
+    formations = [samples.formation("Sparse", 0, lines)]
+    expect add_show(Drill { max_stride: 1, marchers: [2, 3, 4], formations }).status() == 201
+
+    // That's 1,999 places, so there's room for one more.
+    additions = "/shows/1/additions"
+    expect admin().post(additions, `{"based_on":1,"student":5,"place":{"after":2}}`).status() == 200
+    refused = admin().post(additions, `{"based_on":2,"student":6,"place":{"after":2}}`)
+    expect redraw(admin().get("/shows/1").int_at("revision"), stored_drill()).status() == 200
+    expect refused.json_at("problems")
+      == `[{"formation":"Sparse","fault":{"problem":"too_many_places"}}]`
+
+    in_gap = `{"based_on":3,"student":6,"place":{"gap_at":{"x":0,"y":2}}}`
+    expect admin().post(additions, in_gap).status() == 200
+  })
+}
