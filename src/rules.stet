@@ -10,6 +10,7 @@ pub spec fn keeps_rules(drill: Drill) -> Bool {
   drill.marchers.all_distinct(student => student)
     and drill.formations.all_distinct(formation => formation.name)
     and every formation in drill.formations { can_be_formed(formation, drill.marchers) }
+    and every formation in drill.formations { can_be_uploaded(formation) }
     and every i in 1..drill.formations.size {
       is_within_stride(
         drill.formations[i - 1].spots(),
@@ -24,6 +25,11 @@ spec fn can_be_formed(formation: Formation, marchers: [Student]) -> Bool {
   has_one_spot_each(formation.spots(), marchers)
     and shares_no_spot(formation.spots())
     and can_be_followed(formation.follows, marchers)
+}
+
+// Staff edit a drill, or go back to one, by uploading it.
+spec fn can_be_uploaded(formation: Formation) -> Bool {
+  formation.lines.sum(line => line.places.size) <= 2000
 }
 
 pub spec fn has_one_spot_each(spots: [Spot], marchers: [Student]) -> Bool {
