@@ -17,6 +17,7 @@
 8. A show's reserve is never also marching in it.
 9. A stored revision or sheet is never altered or deleted.
 10. An account has at most one token that works.
+11. A drill that's saved can be uploaded again, just as it's served.
 
 ## Other rules
 - Respacing a line closes all of its gaps, including older ones.
@@ -30,5 +31,5 @@
 - Sheets match formations by name, so one that's renamed shows as dropped and new. On a student's first sheet everything is new.
 - A student who has left can still read their own sheet, on which every formation is dropped. A reserve has no sheet until they march.
 - A student who has a sheet sees the show's latest revision number, so they can tell that it has changed, but not for whom. Their printed sheet names those they follow.
-- The limit of 2,000 places in a formation is only for uploads. Additions can pass it, and that drill then can't be uploaded again without dropping some gaps.
+- An addition that would take a formation past 2,000 places is refused (`too_many_places`). The newcomer can fill one of its gaps instead.
 - All staff share all shows: one server is for one band. Accounts, shows and revisions are never deleted.

@@ -68,7 +68,7 @@ Students may use these, and see only their own:
 | `GET /shows/:id/sheets/:student` | The sheet, with its latest changes marked. `?since=N` marks all since revision N |
 | `GET /shows/:id/sheets/:student/text` | The same, for printing |
 
-A show has up to 1,000 marchers and 200 formations, with coordinates from -1000 to 1000, up to 10,000 counts in a move, and a stride limit of up to 100. An upload has up to 64 MiB, and 2,000 places in a formation. NOTES.md has the finer rules.
+A show has up to 1,000 marchers and 200 formations, with coordinates from -1000 to 1000, up to 10,000 counts in a move, and a stride limit of up to 100. A formation has up to 2,000 places, counting its gaps, and an upload up to 64 MiB. NOTES.md has the finer rules.
 
 ## What's proved and what's tested
 
@@ -76,7 +76,7 @@ A show has up to 1,000 marchers and 200 formations, with coordinates from -1000 
 - Every marcher is listed once and has exactly one spot in each formation, nobody else has one, and no two share a spot.
 - No straight move between two formations is longer than its counts times the stride limit.
 - Every note names two different marchers, and nobody has two leaders.
-- No two formations have the same name.
+- No two formations have the same name, and none has over 2,000 places.
 
 **Checked by the database at each commit.** No reserve is marching in their show. A show is at its highest revision. No stored revision or sheet is altered or deleted.
 

@@ -7,6 +7,7 @@ pub type Student = Int
 
 pub const max_marchers = 1000
 pub const max_formations = 200
+pub const max_places = 2 * max_marchers  // in one formation, so that there's room for gaps
 
 pub type Name = Text where 1 <= it.char_count() <= 100
 pub type Counts = Int where 0 <= it <= 10_000
@@ -80,6 +81,8 @@ pub fn Line.gaps(self) -> List<Point> {
 
   gaps
 }
+
+pub fn Formation.place_count(self) -> Int { @lines.sum(line => line.places.size) }
 
 // The rules and the sheets are stated in terms of these spots, so the claims tie them to the lines.
 pub fn Formation.spots(self) -> List<Spot> {

@@ -20,6 +20,7 @@ pub proof fn leaving_gaps_keeps_rules(before: Drill, after: Drill, student: Stud
 
   prove every i, formation in before.formations {
     after.formations[i].spots() == handed(formation.spots(), student, none)
+      and rules.can_be_uploaded(after.formations[i])
   } by {
     handed_lines(formation.lines, after.formations[i].lines, student, none)
   }
@@ -53,6 +54,7 @@ pub proof fn substituting_keeps_rules(before: Drill, after: Drill, substitution:
 
   prove every i, formation in before.formations {
     after.formations[i].spots() == handed(formation.spots(), student, reserve)
+      and rules.can_be_uploaded(after.formations[i])
   } by {
     handed_lines(formation.lines, after.formations[i].lines, student, reserve)
   }
@@ -73,6 +75,7 @@ proof fn handed_drill(before: Drill, after: Drill, student: Student, successor: 
   require every i, formation in before.formations {
     after.formations[i].spots() == handed(formation.spots(), student, successor)
       and rules.can_be_followed(after.formations[i].follows, after.marchers)
+      and rules.can_be_uploaded(after.formations[i])
   }
 
   claim rules.keeps_rules(after)
@@ -169,6 +172,7 @@ proof fn handed_lines(before: [Line], after: [Line], student: Student, successor
   }
 
   claim drill.spots_in(after) == handed(drill.spots_in(before), student, successor)
+  claim after.sum(line => line.places.size) == before.sum(line => line.places.size)
 
   if before.size > 0 {
     last = before.size - 1

@@ -1,7 +1,7 @@
 // The rules that a drill has to keep. Each is stated once for the prover, and once as a search for
 // what breaks it.
 import json { Json }
-import ./drill { Counts, Drill, Follow, Formation, Spot, Stride, Student }
+import ./drill { Counts, Drill, Follow, Formation, Spot, Stride, Student, max_places }
 import ./field { Point, Steps }
 
 // ## What the rules say
@@ -10,7 +10,6 @@ pub spec fn keeps_rules(drill: Drill) -> Bool {
   drill.marchers.all_distinct(student => student)
     and drill.formations.all_distinct(formation => formation.name)
     and every formation in drill.formations { can_be_formed(formation, drill.marchers) }
-    and every formation in drill.formations { can_be_uploaded(formation) }
     and every i in 1..drill.formations.size {
       is_within_stride(
         drill.formations[i - 1].spots(),
@@ -25,10 +24,11 @@ spec fn can_be_formed(formation: Formation, marchers: [Student]) -> Bool {
   has_one_spot_each(formation.spots(), marchers)
     and shares_no_spot(formation.spots())
     and can_be_followed(formation.follows, marchers)
+    and can_be_uploaded(formation)
 }
 
 // Staff edit a drill, or go back to one, by uploading it.
-spec fn can_be_uploaded(formation: Formation) -> Bool {
+pub spec fn can_be_uploaded(formation: Formation) -> Bool {
   formation.lines.sum(line => line.places.size) <= 2000
 }
 
@@ -90,6 +90,7 @@ pub type Fault =
   | two_leaders(Who)
   | bad_note(Follow)
   | too_far(Move)
+  | too_many_places
   // These are faults of a change, which stop it from making a draft at all.
   | no_such_formation
   | line_too_short
@@ -132,6 +133,7 @@ fn find_problems(drill: Drill) -> List<Problem> {
     var faults = casting_faults(spots, drill.marchers)
       + shared_spots(spots)
       + note_faults(formation.follows, drill.marchers)
+      + size_faults(formation)
     if i > 0 {
       faults += long_moves(
         drill.formations[i - 1].spots(),
@@ -172,6 +174,12 @@ fn note_faults(follows: [Follow], marchers: [Student]) -> List<Fault> {
 
   repeats(follows.map(note => note.follower)).map(student => Fault.two_leaders(Who { student }))
     + bad_notes.map(note => Fault.bad_note(note))
+}
+
+fn size_faults(formation: Formation) -> List<Fault> {
+  claim result.is_empty() == can_be_uploaded(formation)
+
+  if formation.place_count() > max_places { [:too_many_places] } else { [] }
 }
 
 fn long_moves(starts: [Spot], ends: [Spot], counts: Counts, max_stride: Stride) -> List<Fault> {

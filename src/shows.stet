@@ -70,12 +70,10 @@ fn list_revisions(staff: Staff<Text>, edit tx: Tx, id: Int, paging: Paging) -> P
   revisions.history(edit tx, staff, show, paging.page())
 }
 
-const max_entries = 2 * drill.max_marchers  // so that there's room for gaps
-
+// This bounds the work of checking a draft. Any drill that passes the check is within it.
 type Upload = Drill
   where it.formations.all(formation => {
-    formation.lines.sum(line => line.places.size) <= max_entries
-      and formation.follows.size <= max_entries
+    formation.place_count() <= drill.max_places and formation.follows.size <= drill.max_places
   }), "must have at most 2000 places and 2000 notes in a formation"
 
 data NewShow is Json { title: Name, drill: Upload }
