@@ -113,8 +113,8 @@ pub fn with_newcomer(follows: [Follow], file: [Student], newcomer: Student) -> L
   copy follows
 }
 
-// What the notes are once `newcomer` has joined `file`. If two marchers follow each other, either
-// of their notes may be the one that counts.
+// What the notes are once `newcomer` has joined `file`. If two marchers follow each other, the
+// newcomer leads the later one, or at an end of the line, the nearer.
 pub spec fn is_joined(
   before: [Follow],
   after: [Follow],
@@ -130,14 +130,16 @@ pub spec fn is_joined(
   other = if is_inside { file[at + 1] } else if at == 0 { file[2] } else { file[at - 2] }
   near_follows = before.has(Follow { follower: near, leader: other })
   near_leads = before.has(Follow { follower: other, leader: near })
-  if not near_follows and not near_leads { return after == before }
+  if near_leads {
+    return is_put_ahead(before, after, if is_inside { other } else { near }, newcomer)
+  }
+
+  if not near_follows { return after == before }
 
   if is_inside {
-    (near_follows and is_put_ahead(before, after, near, newcomer))
-      or (near_leads and is_put_ahead(before, after, other, newcomer))
+    is_put_ahead(before, after, near, newcomer)
   } else {
-    (near_follows and is_put_behind(before, after, near, newcomer))
-      or (near_leads and is_put_ahead(before, after, near, newcomer))
+    is_put_behind(before, after, near, newcomer)
   }
 }
 
