@@ -100,6 +100,7 @@ A show has up to 1,000 marchers and 200 formations, with coordinates from -1000 
 - Storing and finding drills, sheets and reserves. src/series.tests sends drawn series of changes to two shows, and compares `revised_sheets`, the reserves, and each student's sheet since every revision with what follows from the drills.
 - That a change is saved whole or not at all, under crashes and lost connections, and when changes race or are retried.
 - Who may read what. src/privacy.tests plays scenes twice with a difference in one student's sheet, and compares the other students' replies on every route, but not how long they take.
+- That a new token ends the last, and that a drill as it's served is small enough to upload.
 - The printed sheet, a chart's gaps, and which problems a refusal lists.
 
 src/model.tests also compares series of changes with a plain model, and test/largest.py runs the largest show through the built program.
