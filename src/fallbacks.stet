@@ -63,7 +63,6 @@ pub proof fn substituting_keeps_rules(before: Drill, after: Drill, substitution:
     rules.can_be_followed(after.formations[i].follows, after.marchers)
   } by {
     prove rules.can_be_followed(formation.follows, before.marchers)
-    prove follows.is_handed_over(formation.follows, after.formations[i].follows, student, reserve)
   }
 
   handed_drill(before, after, student, reserve)
