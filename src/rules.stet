@@ -134,6 +134,7 @@ fn find_problems(drill: Drill) -> List<Problem> {
       + shared_spots(spots)
       + note_faults(formation.follows, drill.marchers)
       + size_faults(formation)
+    prove faults.is_empty() == can_be_formed(formation, drill.marchers)
     if i > 0 {
       faults += long_moves(
         drill.formations[i - 1].spots(),
