@@ -1,17 +1,13 @@
 # Notes
 
 ## Open questions
-- **Can a line curve?** The spec speaks only of a line's endpoints and order. Here a line is straight, and its places are evenly spaced. An arc has to be drawn as several lines.
 - **How far apart do two marchers have to be?** The spec only says that they don't share a spot. Here the grid is a quarter of a step, and two different grid points are two spots, though people couldn't stand that close. So an addition can respace a line to a quarter of a step between marchers. Paths that cross aren't looked for, even if two marchers swap spots head on.
-- **Does a follower walk the leader's path?** Here travel is the straight distance between two spots. A follower who goes round a corner walks further than what's checked: 4 steps across and 4 up pass a limit of 6, as 5.66.
-- **May a drill be over the stride limit from the start?** The spec only has respacing refused. Here any drill or change that's over the limit is refused.
 - **Should a sheet mark everything since the student last saw one?** Here it marks only their latest change, unless they ask with `?since=`. If one revision moves their spot and the next changes their leader, the new spot is no longer marked. Marking both would take a record of what each student has seen.
-- **May staff sign in as one another?** Here any of them can issue a token for another's account, which ends that one's own. So a revision's `made_by` is only as good as the trust among staff.
 
 ## Rules that must always hold
 1. Every active marcher has exactly one spot in each formation, and nobody else has one.
 2. No two marchers share a spot.
-3. Nobody is asked to exceed the stride limit, arriving at a formation or leaving it.
+3. Nobody is asked to exceed the stride limit, arriving at a formation or leaving it, whether by an upload or by a change.
 4. Respacing keeps each line's endpoints and order, and moves nobody in another line.
 5. Nobody is told to follow someone who isn't marching, or themselves, or two people.
 6. A change is made to the whole show or not at all, and never overwrites a change that its author hasn't seen.
@@ -22,6 +18,9 @@
 11. A drill that's saved can be uploaded again, just as it's served.
 
 ## Other rules
+- Lines are straight, so an arc is drawn as several.
+- Travel is measured straight, for followers too, and paths that cross aren't looked for.
+- Staff trust one another, and may issue each other's tokens. A revision's `made_by` rests on that trust.
 - Respacing a line closes all of its gaps, including older ones.
 - Respacing is refused (`line_too_short`) if one marcher would be left to hold both endpoints. If nobody is left, as with a soloist, the line stays as gaps.
 - A change is judged once all of its formations have been changed, so a move between two respaced formations is measured between the new spots.
@@ -33,7 +32,7 @@
 - A substitute has to be one of the show's reserves, but any student can be added. A reserve who starts marching stops being one, and someone who leaves doesn't become one.
 - Sheets match formations by name, so one that's renamed shows as dropped and new. On a student's first sheet everything is new.
 - A student who has left can still read their own sheet, on which every formation is dropped. A reserve has no sheet until they march.
-- A student who has a sheet sees the show's latest revision number, so they can tell that it has changed, but not for whom. Their printed sheet names those they follow, by name alone, so two students with one name look the same there.
+- A student who has a sheet may see the show's latest revision number, so they can tell that it has changed, but not for whom. Their printed sheet names those they follow, by name alone, so two students with one name look the same there.
 - An addition that would take a formation past 2,000 places is refused (`too_many_places`). The newcomer can fill one of its gaps instead.
 - Changes to different shows can conflict in the database, and are then tried again. If many very large ones are made at once, some get 503 and change nothing.
 - All staff share all shows: one server is for one band. Accounts, shows and revisions are never deleted.

@@ -33,7 +33,9 @@ Since revision 1: * changed, + new, - dropped
 *  2    Ballad     3, 4 (was 4, 4)  8       4.13 (was 4)  Ann (was Bo)
 ```
 
-Lengths are in steps, on a quarter-step grid. `max_stride` is in steps for each count. A formation's `counts` and `follows` describe the move into it. A line's `places` are evenly spaced from `from` to `to`, and `null` is a gap.
+Lengths are in steps, on a quarter-step grid. `max_stride` is in steps for each count. A formation's `counts` and `follows` describe the move into it. A line is straight. Its `places` are evenly spaced from `from` to `to`, and `null` is a gap.
+
+Travel is measured straight from one spot to the next, for followers too, and paths that cross aren't looked for. To have a move round a corner checked, draw the corner as a formation of its own.
 
 ## Routes
 
@@ -68,7 +70,7 @@ Students may use these, and see only their own:
 | `GET /shows/:id/sheets/:student` | The sheet, with its latest changes marked. `?since=N` marks all since revision N |
 | `GET /shows/:id/sheets/:student/text` | The same, for printing |
 
-A show has up to 1,000 marchers and 200 formations, with coordinates from -1000 to 1000, up to 10,000 counts in a move, and a stride limit of up to 100. A formation has up to 2,000 places, counting its gaps, and an upload up to 64 MiB. NOTES.md has the finer rules.
+A show has up to 1,000 marchers and 200 formations, with coordinates from -1000 to 1000, up to 10,000 counts in a move, and a stride limit of up to 100. Counting gaps, a line has up to 1,000 places and a formation up to 2,000. An upload may be up to 64 MiB. NOTES.md has the finer rules.
 
 ## What's proved and what's tested
 
