@@ -259,7 +259,7 @@ test "whatever fails, a change is saved with its sheets and reserves, or not at 
   })
 }
 
-fn substitute(based_on: Int, student: Int, reserve: Int) -> Reply {
+pub fn substitute(based_on: Int, student: Int, reserve: Int) -> Reply {
   body = json.object().put("based_on", based_on).put("student", student).put("reserve", reserve)
   admin().post("/shows/1/substitutions", body.finish())
 }
