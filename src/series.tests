@@ -66,15 +66,27 @@ fn Show.last_change(self, student: Student) -> Int? {
   none
 }
 
-fn Show.sheet(self, student: Student, since: Int?) -> Sheet? {
+// Returns the revision that the student knows, which is that of their first sheet, or the one
+// before if that's their only sheet.
+fn Show.known(self, student: Student) -> Int? {
+  for revision in 1..=@drills.size {
+    if @positions(student, revision).is_empty() { continue }
+    return if @last_change(student) == revision { revision - 1 } else { revision }
+  }
+
+  none
+}
+
+fn Show.sheet(self, student: Student, asked: Int?) -> Sheet? {
   revision = try @last_change(student)
-  earlier = @positions(student, since else revision - 1)
+  since = asked else try @known(student)
+  earlier = @positions(student, since)
   current = @positions(student, @drills.size)
   Sheet {
     title: "Fall",
     student,
     revision,
-    since: since else revision - 1,
+    since,
     positions: current.map(now => marked(earlier, now)),
     dropped: earlier.filter(was => current.all(now => now.formation != was.formation)),
   }
@@ -99,10 +111,33 @@ fn Show.expect_sheet(self, client: TestClient, student: Student, since: Int?) {
   query: Text = if since is some(revision) { "?since={revision}" } else { "" }
   reply = client.get("/shows/{@id}/sheets/{student}{query}")
   if @sheet(student, since) is some(expected) {
+    if since is none {
+      @expect_nothing_missed(student, json.decode<Sheet>(reply.body))
+    }
+
     expect reply.body == json.encode(expected)
   } else {
     expect reply.status() == 404
   }
+}
+
+// A student who relearns only what's marked ends up marching the latest drill.
+fn Show.expect_nothing_missed(self, student: Student, page: Sheet) {
+  known = @positions(student, @known(student) else panic("they have a sheet"))
+  var learned = Map.of(known, position => (position.formation, position))
+  for was in page.dropped { _ = learned.swap_remove(was.formation) }
+  for row in page.positions {
+    if row.changes.has(:new) { learned[row.now.formation] = row.now }
+    edit position = learned.get(row.now.formation) else continue
+    if row.changes.has(:number) { position.number = row.now.number }
+    if row.changes.has(:at) { position.at = row.now.at }
+    if row.changes.has(:counts) { position.counts = row.now.counts }
+    if row.changes.has(:steps) { position.steps = row.now.steps }
+    if row.changes.has(:follows) { position.follows = row.now.follows }
+  }
+
+  expect learned.values().sorted_by(position => position.number)
+    == @positions(student, @drills.size)
 }
 
 // ## Taking an action
