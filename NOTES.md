@@ -2,7 +2,6 @@
 
 ## Open questions
 - **How far apart do two marchers have to be?** The spec only says that they don't share a spot. Here the grid is a quarter of a step, and two different grid points are two spots, though people couldn't stand that close. So an addition can respace a line to a quarter of a step between marchers. Paths that cross aren't looked for, even if two marchers swap spots head on.
-- **Should a sheet mark everything since the student last saw one?** Here it marks only their latest change, unless they ask with `?since=`. If one revision moves their spot and the next changes their leader, the new spot is no longer marked. Marking both would take a record of what each student has seen.
 
 ## Rules that must always hold
 1. Every active marcher has exactly one spot in each formation, and nobody else has one.
@@ -30,7 +29,7 @@
 - A newcomer between two marchers, one of whom follows the other, is put between them in the chain. At the end of a line, they extend the chain if the two nearest marchers are in one: a new head takes over the old head's leader, and a new tail all of the old tail's followers, even in other lines. Otherwise they get no note. If those two follow each other, a newcomer between them leads the later one in the line, and one at the end leads the nearer.
 - Where several gaps lie on the point that's asked for, a newcomer fills the first in the formation's list.
 - A substitute has to be one of the show's reserves, but any student can be added. A reserve who starts marching stops being one, and someone who leaves doesn't become one.
-- Sheets match formations by name, so one that's renamed shows as dropped and new. On a student's first sheet everything is new.
+- Sheets match formations by name, so one that's renamed shows as dropped and new. While a student has had only one sheet, everything on it is new.
 - A student who has left can still read their own sheet, on which every formation is dropped. A reserve has no sheet until they march.
 - A student who has a sheet may see the show's latest revision number, so they can tell that it has changed, but not for whom. Their printed sheet names those they follow, by name alone, so two students with one name look the same there.
 - An addition that would take a formation past 2,000 places is refused (`too_many_places`). The newcomer can fill one of its gaps instead.

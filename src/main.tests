@@ -355,7 +355,7 @@ test "a student is added in a gap or beside a marcher, and stops being a reserve
   })
 }
 
-test "a sheet keeps its marks until it changes again, and can be compared with any revision" {
+test "a sheet keeps its marks through later changes, and can be compared with any revision" {
   with_parade(() => {
     cy = signed_in(4)
     expect cy.get("/shows/1/sheets/4").json_at("positions.0.changes") == `["new"]`
@@ -369,10 +369,10 @@ test "a sheet keeps its marks until it changes again, and can be compared with a
     expect revised.json_at("positions.1.now.at") == json.encode(samples.at(3, 4))
 
     expect remove(3, 2, "leave_gap").json_at("revised_sheets") == "[2,4]"
-    marks = ["", "?since=1", "?since=4"].map(
+    marks = ["", "?since=3", "?since=1", "?since=4"].map(
       query => cy.get("/shows/1/sheets/4{query}").json_at("positions.1.changes")
     )
-    expect marks == [`["follows"]`, `["at","follows"]`, "[]"]
+    expect marks == [`["at","follows"]`, `["follows"]`, `["at","follows"]`, "[]"]
     expect cy.get("/shows/1/sheets/4?since=5").status() == 400
 
     left = admin().get("/shows/1/sheets/3")

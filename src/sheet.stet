@@ -149,7 +149,7 @@ pub fn revised(sound: Sound, latest: Map<Student, List<Position>>) -> Map<Studen
     if not sound.drill.marchers.has(student) and not sheet.is_empty() { result.has(student) }
   }
 
-  // Nobody's marks are wiped by a sheet that's the same, and only marchers get positions.
+  // Nobody is issued a sheet that's the same as their last, and only marchers get positions.
   claim every student, sheet in result { latest.get(student) != sheet }
   claim every student, sheet in result {
     if not sound.drill.marchers.has(student) { sheet.is_empty() and latest.has(student) }

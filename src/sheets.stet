@@ -1,10 +1,11 @@
 // Issues students' sheets, and serves them. A sheet is stored when a revision changes it, so
-// reading one never touches the drill, and a change to someone else's doesn't wipe its marks.
+// reading one never touches the drill.
 import error
 import json { Json }
 import sql { Row }
 import server/db { Tx }
 import server/http { MaybeStaff, Staff }
+import server/row
 import server/verbs { Verbs }
 import ./access
 import ./drill { Student }
@@ -57,7 +58,7 @@ fn latest_sheets(edit tx: Tx, staff: Staff<Text>, show_id: Int) -> Map<Student, 
 
 type RevisionNumber = Int where it >= 0
 
-// `since` is the revision to compare with. Left out, it's the one before the sheet last changed.
+// `since` is the revision to compare with. Left out, it's the one that the student knows.
 data Comparison is http.Query { since: RevisionNumber? = none }
 
 fn get_sheet(
@@ -69,7 +70,7 @@ fn get_sheet(
 ) -> Sheet {
   show = error.found(tx.find<Show>(access.visible_shows(user), id))
   current = error.found(as_of(edit tx, user, show, student, show.revision))
-  since = comparison.since else current.revision - 1
+  since = comparison.since else known_revision(edit tx, user, current)
   if since > show.revision {
     fail error.bad_request("the show is only at revision {show.revision}")
   }
@@ -100,6 +101,16 @@ fn print_sheet(
   marked = get_sheet(user, edit tx, id, student, comparison)
   names = access.names_of(edit tx, printing.people_on(marked))
   http.text(200, printing.print(marked, names))
+}
+
+// A student is taken to know their first sheet, unless that's still their current one.
+fn known_revision(edit tx: Tx, user: MaybeStaff<Text>, current: Issued) -> Int {
+  first = row.required(tx.one<Int>("""
+    select revision from {access.visible_sheets(user)}
+    where show_id = {current.show_id} and student_id = {current.student_id}
+    order by revision limit 1
+    """))
+  if first == current.revision { first - 1 } else { first }
 }
 
 fn as_of(
