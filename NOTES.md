@@ -10,7 +10,7 @@
 4. Respacing keeps each line's endpoints and order, and moves nobody in another line.
 5. Nobody is told to follow someone who isn't marching, or themselves, or two people.
 6. A change is made to the whole show or not at all, and never overwrites a change that its author hasn't seen.
-7. A student's sheet marks everything that changed for them since the revision that it names, and no other student can read it.
+7. A student's sheet marks everything that differs from the revision that it names. Unless another is asked for, that's the one recorded for them, however many changes came between. No other student can read the sheet, or read or alter the record.
 8. A show's reserve is never also marching in it.
 9. A stored revision or sheet is never altered or deleted.
 10. An account has at most one token that works.
@@ -29,8 +29,9 @@
 - A newcomer between two marchers, one of whom follows the other, is put between them in the chain. At the end of a line, they extend the chain if the two nearest marchers are in one: a new head takes over the old head's leader, and a new tail all of the old tail's followers, even in other lines. Otherwise they get no note. If those two follow each other, a newcomer between them leads the later one in the line, and one at the end leads the nearer.
 - Where several gaps lie on the point that's asked for, a newcomer fills the first in the formation's list.
 - A substitute has to be one of the show's reserves, but any student can be added. A reserve who starts marching stops being one, and someone who leaves doesn't become one.
-- Sheets match formations by name, so one that's renamed shows as dropped and new. While a student has had only one sheet, everything on it is new.
-- A student who has left can still read their own sheet, on which every formation is dropped. A reserve has no sheet until they march.
+- Sheets match formations by name, so one that's renamed shows as dropped and new.
+- A student who has left can still read their own sheet, on which every formation that they knew is dropped. Their record stays if they come back. A reserve has no sheet until they march, so nothing can be recorded for them.
+- Recording a revision for a sheet that the caller can't read gets 404, whatever the body says.
 - A student who has a sheet may see the show's latest revision number, so they can tell that it has changed, but not for whom. Their printed sheet names those they follow, by name alone, so two students with one name look the same there.
 - An addition that would take a formation past 2,000 places is refused (`too_many_places`). The newcomer can fill one of its gaps instead.
 - Changes to different shows can conflict in the database, and are then tried again. If many very large ones are made at once, some get 503 and change nothing.

@@ -67,8 +67,11 @@ Students may use these, and see only their own:
 | Route | What it does |
 |-|-|
 | `GET /accounts`, `GET /shows` | Lists a page. For the next one, pass the reply's `next` as `?after=` |
-| `GET /shows/:id/sheets/:student` | The sheet, with all that differs from the student's first one marked. `?since=N` compares with revision N instead |
+| `GET /shows/:id/sheets/:student` | The sheet, with all that differs from the revision that the student has learned marked. `?since=N` compares with revision N instead |
 | `GET /shows/:id/sheets/:student/text` | The same, for printing |
+| `PUT /shows/:id/sheets/:student/seen` | Records that the student has learned `{"revision": N}`, from 0 to the show's latest. It replaces their last record in that show, even a higher one |
+
+Reading a sheet records nothing. With no record, a sheet is compared with the student's first, and if that's still their only one, everything is new. Just those two revisions are compared, so a change that's later undone isn't marked unless a revision that had it was recorded.
 
 A show has up to 1,000 marchers and 200 formations, with coordinates from -1000 to 1000, up to 10,000 counts in a move, and a stride limit of up to 100. Counting gaps, a line has up to 1,000 places and a formation up to 2,000. An upload may be up to 64 MiB. NOTES.md has the finer rules.
 

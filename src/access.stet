@@ -66,6 +66,9 @@ Sheets is tables.OfMember {
   member_column = "student_id"
 }
 
+pub type Seen {}
+Seen is tables.Shared { name = "seen" }
+
 // ## What only staff can reach
 
 pub fn accounts(staff: Staff<Text>) -> sql.Writable<Accounts, sql.Everyone> {
@@ -80,6 +83,13 @@ pub fn reserves(_: Staff<Text>) -> sql.Writable<Reserves, sql.Everyone> { Reserv
 
 pub fn sheets(staff: Staff<Text>) -> sql.Writable<Sheets, sql.Everyone> {
   Sheets.whole().for_staff(staff)
+}
+
+// ## What students can read and write of their own, and staff of everyone's
+
+pub fn seen(user: MaybeStaff<Text>) -> sql.Writable<Seen, sql.Everyone> {
+  if user.staff is not none { return Seen.rows() }
+  Seen.rows().restrict_to("student_id = {account_id(user.caller.id)}")
 }
 
 // ## What students can read of their own, and staff of everyone's

@@ -92,5 +92,16 @@ pub Migrations is db.Schema {
           check (id <> 1 or token_hash is null)
         """,
     ).ignorable(),
+    // The revision that a student has learned. It's 0 if they've learned none.
+    db.step(
+      "create_seen",
+      """
+        create table seen (
+          show_id bigint not null references show,
+          student_id bigint not null references account,
+          revision bigint not null check (revision >= 0),
+          primary key (student_id, show_id))
+        """,
+    ),
   ]
 }

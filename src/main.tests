@@ -264,6 +264,13 @@ pub fn substitute(based_on: Int, student: Int, reserve: Int) -> Reply {
   admin().post("/shows/1/substitutions", body.finish())
 }
 
+pub fn record(client: TestClient, student: Int, revision: Int, show: Int = 1) -> Reply {
+  client.put(
+    "/shows/{show}/sheets/{student}/seen",
+    json.object().put("revision", revision).finish(),
+  )
+}
+
 pub fn add_reserve(student: Int) -> Reply { admin().put("/shows/1/reserves/{student}", "") }
 
 test "a reserve is a student who isn't marching" {
@@ -409,6 +416,7 @@ fn set_up_student(name: Str) -> Customer {
   addition = json.object().put("based_on", 2).put("student", partner).put("place", "only_gap")
   expect admin().post("{show}/additions", addition.finish()).status() == 200
   expect student.get("{show}/sheets/{id}").status() == 200
+  expect student.put("{show}/sheets/{id}/seen", `{"revision":1}`).status() == 204
 
   Customer {
     people: [student],
@@ -424,7 +432,11 @@ fn set_up_student(name: Str) -> Customer {
 // This finds each route by itself, including any that's added later.
 test "each route keeps students apart" {
   set_time_limit(5m)
-  access_test.run(with_server, set_up_student)
+
+  // A revision's number isn't anyone's id, though it may equal one.
+  access_test.run(with_server, set_up_student, [
+    :shared_input("PUT /shows/:id/sheets/:student/seen", "revision"),
+  ])
 }
 
 test "a printed sheet shows what each changed entry was" {

@@ -17,6 +17,7 @@ import ./sheet { Position, Sheet }
 pub fn add_routes(edit router: http.Router<Text>) {
   router.query("GET /shows/:id/sheets/:student", get_sheet)
   router.query("GET /shows/:id/sheets/:student/text", print_sheet)
+  router.change("PUT /shows/:id/sheets/:student/seen", record_seen)
 }
 
 // Someone who no longer marches has no positions.
@@ -68,12 +69,9 @@ fn get_sheet(
   student: Student,
   comparison: Comparison,
 ) -> Sheet {
-  show = error.found(tx.find<Show>(access.visible_shows(user), id))
-  current = error.found(as_of(edit tx, user, show, student, show.revision))
+  (show, current) = find_sheet(edit tx, user, id, student)
   since = comparison.since else known_revision(edit tx, user, current)
-  if since > show.revision {
-    fail error.bad_request("the show is only at revision {show.revision}")
-  }
+  require_revision(show, since)
 
   earlier = if as_of(edit tx, user, show, student, since) is some(issued) {
     issued.positions.value
@@ -103,8 +101,47 @@ fn print_sheet(
   http.text(200, printing.print(marked, names))
 }
 
-// A student is taken to know their first sheet, unless that's still their current one.
+data Learned is Json { revision: RevisionNumber }
+
+// The body is read second, so that a sheet that can't be read gets 404 whatever is sent.
+fn record_seen(
+  user: MaybeStaff<Text>,
+  edit tx: Tx,
+  id: Int,
+  student: Student,
+  body: http.Later<Learned>,
+) {
+  (show, _) = find_sheet(edit tx, user, id, student)
+  revision = body.read().revision
+  require_revision(show, revision)
+  tx.execute("""
+    insert into {access.seen(user)} (show_id, student_id, revision)
+    values ({show.id}, {student}, {revision})
+    on conflict (student_id, show_id) do update set revision = excluded.revision
+    """)
+}
+
+// Returns the student's current sheet, with its show. It's 404 unless the caller may read it.
+fn find_sheet(edit tx: Tx, user: MaybeStaff<Text>, id: Int, student: Student) -> (Show, Issued) {
+  show = error.found(tx.find<Show>(access.visible_shows(user), id))
+  current = error.found(as_of(edit tx, user, show, student, show.revision))
+  (show, current)
+}
+
+fn require_revision(show: Show, revision: Int) {
+  if revision > show.revision {
+    fail error.bad_request("the show is only at revision {show.revision}")
+  }
+}
+
+// With no record, a student is taken to know their first sheet, unless that's still their only one.
 fn known_revision(edit tx: Tx, user: MaybeStaff<Text>, current: Issued) -> Int {
+  recorded = tx.one<Int>("""
+    select revision from {access.seen(user)}
+    where show_id = {current.show_id} and student_id = {current.student_id}
+    """)
+  if recorded is some(revision) { return revision }
+
   first = row.required(tx.one<Int>("""
     select revision from {access.visible_sheets(user)}
     where show_id = {current.show_id} and student_id = {current.student_id}

@@ -1,9 +1,12 @@
 // Scenes of what a student's sheet marks. Ann, Bo, Cy, Di, Ed and Flo are students 2 to 7.
 import keys { FakeKeys }
-import server/scenarios { TestClient }
+import tasks
+import server/scenarios { TestClient, anonymous, kill, start }
+import server/test_db
 import ./drill { Drill, Formation }
 import ./main {
-  add_band, add_reserve, add_show, admin, admin_token, remove, signed_in, substitute, with_server,
+  add_band, add_reserve, add_show, admin, admin_token, record, remove, signed_in, substitute,
+  with_server,
 }
 import ./samples { formation, notes, rank }
 
@@ -41,5 +44,60 @@ test "a second change leaves the first one marked" {
     printed = cy.get("/shows/1/sheets/4/text").body
     expect printed.contains("3, 0 (was 4, 0)") and printed.contains("Ed (was Di)")
     expect marks(admin(), "/shows/1/sheets/6") == (2, `["new"]`)
+  })
+}
+
+test "a sheet is compared with the last revision that was recorded, even a lower one" {
+  after_two_changes(cy => {
+    expect record(cy, 4, 2).status() == 204
+    expect marks(cy, "/shows/1/sheets/4") == (2, `["follows"]`)
+    printed = cy.get("/shows/1/sheets/4/text").body
+    expect printed.contains("Since revision 2") and not printed.contains("(was 4, 0)")
+
+    expect record(admin(), 4, 3).status() == 204
+    kill()
+    start([])
+    expect marks(cy, "/shows/1/sheets/4?since=1") == (1, `["at","follows"]`)
+    expect marks(cy, "/shows/1/sheets/4") == (3, "[]")
+
+    expect record(cy, 4, 1).status() == 204
+    expect marks(cy, "/shows/1/sheets/4") == (1, `["at","follows"]`)
+    expect record(cy, 4, 0).status() == 204 and marks(cy, "/shows/1/sheets/4") == (0, `["new"]`)
+    expect admin().get("/shows/1").int_at("revision") == 3
+  })
+}
+
+test "a record needs a sheet that the caller can read, and then a revision of that show" {
+  after_two_changes(cy => {
+    ann = signed_in(2)
+    for revision in [3, 4, -1] {
+      expect record(ann, 4, revision).status() == 404
+      expect record(admin(), 7, revision).status() == 404
+      expect record(cy, 4, revision, show: 2).status() == 404
+    }
+
+    for value in ["4", "-1", "1.5", `"2"`, "null", "99999999999999999999"] {
+      expect cy.put("/shows/1/sheets/4/seen", "\{\"revision\":{value}\}").status() == 400
+    }
+
+    expect cy.put("/shows/1/sheets/4/seen", `{}`).status() == 400
+    expect record(anonymous(), 4, 3).status() == 401
+    expect marks(cy, "/shows/1/sheets/4") == (1, `["at","follows"]`)
+    expect test_db.rows("select revision from seen").is_empty()
+  })
+}
+
+test "records that are made at once with a change are kept, and leave that change marked" {
+  after_two_changes(cy => {
+    statuses = simulate(only: [], () => tasks.map_index(4, i => match i {
+      0 => record(cy, 4, 2).status()
+      1 => record(admin(), 4, 3).status()
+      2 => record(admin(), 6, 3).status()
+      else => remove(3, 2, "respace").status()
+    }))
+
+    expect statuses == [204, 204, 204, 200]
+    expect marks(cy, "/shows/1/sheets/4") is (2, `["at","follows"]`) | (3, `["at"]`)
+    expect marks(admin(), "/shows/1/sheets/6") == (3, "[]")
   })
 }

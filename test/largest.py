@@ -132,9 +132,10 @@ def main():
     assert [spot["student"] for spot in spots] == [band[0], reserve] + band[2:]
     sheet = call("GET", f"/shows/1/sheets/{band[500]}")
     assert sheet["since"] == 1 and all("at" in marked["changes"] for marked in sheet["positions"])
-    sheet = call("GET", f"/shows/1/sheets/{band[500]}?since=5")
+    call("PUT", f"/shows/1/sheets/{band[500]}/seen", {"revision": 5}, 204)
+    sheet = call("GET", f"/shows/1/sheets/{band[500]}")
     assert [marked["changes"] for marked in sheet["positions"]] == [["at"]] * FORMATIONS
-    assert call("GET", f"/shows/1/sheets/{band[500]}/text?since=5").count("(was ") == FORMATIONS
+    assert call("GET", f"/shows/1/sheets/{band[500]}/text").count("(was ") == FORMATIONS
 
     send_widest_bodies(band)
 
