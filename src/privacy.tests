@@ -1,10 +1,12 @@
-// Each test plays a scene twice, with a difference in one student's sheet, and compares every reply
-// that the other students can get.
+// Each test plays a scene twice, with a difference in one student's sheet or record, and compares
+// every reply that the other students can get.
 import keys { FakeKeys }
 import server/scenarios { TestClient, anonymous }
 import server/two_worlds { Worlds }
 import ./drill { Drill }
-import ./main { add_reserve, add_show, admin_token, parade, redraw, remove, signed_in, with_parade }
+import ./main {
+  add_reserve, add_show, admin_token, parade, record, redraw, remove, signed_in, with_parade,
+}
 import ./samples { formation, notes, rank }
 
 with scenarios
@@ -76,5 +78,13 @@ test "nobody else can tell that Di has a sheet in another show" {
   two_worlds.run(with_parade, worlds => {
     outsiders = others_than_di(edit worlds)
     expect worlds.secretly(owner: signed_in(5), outsiders, () => add_show(solo)).status() == 201
+  })
+}
+
+test "nobody else can tell which revision Di has learned" {
+  set_time_limit(5m)
+  two_worlds.run(with_parade, worlds => {
+    (outsiders, di) = (others_than_di(edit worlds), signed_in(5))
+    expect worlds.secretly(owner: di, outsiders, () => record(di, 5, 2)).status() == 204
   })
 }

@@ -6,7 +6,7 @@ import server/scenarios { Reply, TestClient, kill, start }
 import ./changes { Addition, Placement, Removal, Repair, Substitution }
 import ./drill { Drill, Student }
 import ./field
-import ./main { add_band, add_show, admin, admin_token, parade, signed_in, with_server }
+import ./main { add_band, add_show, admin, admin_token, parade, record, signed_in, with_server }
 import ./rules
 import ./sheet { Change, Marked, Position, Sheet }
 
@@ -25,6 +25,7 @@ type Action =
   | redraw(Edit)
   | reserve(Id)
   | release(Id)
+  | record(student: Id, by: Id?, choice: u8)  // It's by staff if `by` is none.
   | restart
 
 type Edit = rename(Index) | swap(Index, Index) | recount(Index) | go_back(u8)
@@ -33,7 +34,12 @@ type Edit = rename(Index) | swap(Index, Index) | recount(Index) | go_back(u8)
 type Actions = List<(Action, Bool)> where it.size <= 12
 
 // `drills[0]` is revision 1.
-data Show { id: Int, drills: List<Drill>, reserves: List<Student> = [] }
+data Show {
+  id: Int,
+  drills: List<Drill>,
+  reserves: List<Student> = [],
+  seen: Map<Student, Int> = Map(),
+}
 
 fn Show.latest(self) -> Drill { @drills[@drills.size - 1] }
 
@@ -66,9 +72,10 @@ fn Show.last_change(self, student: Student) -> Int? {
   none
 }
 
-// Returns the revision that the student knows, which is that of their first sheet, or the one
-// before if that's their only sheet.
+// Returns the revision that the student knows. With no record it's that of their first sheet, or
+// the one before if that's their only sheet.
 fn Show.known(self, student: Student) -> Int? {
+  if @seen.has(student) { return @seen[student] }
   for revision in 1..=@drills.size {
     if @positions(student, revision).is_empty() { continue }
     return if @last_change(student) == revision { revision - 1 } else { revision }
@@ -178,7 +185,7 @@ fn Show.edited(self, change: Edit) -> Drill {
   draft
 }
 
-fn Show.act(edit self, action: Action) {
+fn Show.act(edit self, action: Action, students: Map<Student, TestClient>) {
   match action {
     :remove(student, repair, in_first) => {
       except = Map.of_pairs([(@latest().formations[0].name, in_first)])
@@ -213,6 +220,19 @@ fn Show.act(edit self, action: Action) {
         == if @reserves.has(student) { 204 } else { 404 }
       @reserves.retain(id => id != student)
     }
+    :record(student, by, choice) => {
+      revision = Int(choice) % (@drills.size + 2)  // This may be one past the latest.
+      client = if by is some(id) { copy students[id] } else { admin() }
+      status = record(client, student, revision, show: @id).status()
+      if (by else student) != student or @last_change(student) is none {
+        expect status == 404
+      } else if revision > @drills.size {
+        expect status == 400
+      } else {
+        expect status == 204
+        @seen[student] = revision
+      }
+    }
     :restart => {
       kill()
       start([])
@@ -223,13 +243,13 @@ fn Show.act(edit self, action: Action) {
 // Returns the shows as they end up.
 fn compare(actions: [(Action, Bool)]) -> List<Show> {
   add_band()
-  students = [2, 3, 4, 5, 6, 7].map(id => (id, signed_in(id)))
+  students = Map.of([2, 3, 4, 5, 6, 7], id => (id, signed_in(id)))
   var shows =
     List.filled_by(2, _ => Show { id: add_show(parade()).int_at("show"), drills: [parade()] })
   for (action, is_second) in actions {
     edit show = shows[Int(is_second)]
-    show.act(action)
-    for (id, client) in students { show.expect_sheet(client, id, none) }
+    show.act(action, students)
+    for id, client in students { show.expect_sheet(client, id, none) }
 
     stored = json.decode<Drill>(admin().get("/shows/{show.id}").json_at("drill"))
     reserves =
@@ -245,7 +265,8 @@ fn compare(actions: [(Action, Bool)]) -> List<Show> {
       expect admin().get("/shows/{show.id}?revision={i + 1}").json_at("drill") == json.encode(drawn)
     }
 
-    for (id, client) in students {
+    for id, client in students {
+      show.expect_sheet(client, id, none)
       for since in 0..=show.drills.size { show.expect_sheet(client, id, since) }
     }
   }
@@ -266,15 +287,20 @@ test "sheets and reserves follow from the revisions, through a whole season" {
     :reserve(6),
     :reserve(7),
     :substitute(3, 6),
+    :record(6, 6, 2),
+    :record(3, none, 2),
     :remove(4, :leave_gap, :leave_gap),
     :add(7, none),
     :redraw(:recount(0)),
     :redraw(:recount(0)),
     :redraw(:swap(0, 1)),
+    :record(5, 5, 7),
+    :record(2, none, 0),
     :redraw(:rename(2)),
     :remove(2, :respace, :leave_gap),
     :restart,
     :add(3, 7),
+    :record(5, none, 4),
     :reserve(4),
     :reserve(2),
     :release(2),
@@ -284,9 +310,33 @@ test "sheets and reserves follow from the revisions, through a whole season" {
   ]
   with_server(() => {
     shows = compare(
-      [(Action.reserve(6), true), (Action.remove(2, :respace, :respace), true)]
-        + season.map(action => (action, false))
+      [
+        (Action.reserve(6), true),
+        (Action.record(5, 5, 0), true),
+        (Action.remove(2, :respace, :respace), true),
+      ] + season.map(action => (action, false))
     )
     expect shows.map(show => show.drills.size) == [13, 2]
   })
+}
+
+test "a change that's undone is marked only if a revision that had it was recorded" {
+  with_server(() => {
+    season: List<Action> = [:redraw(:recount(1)), :redraw(:go_back(0)), :record(3, 3, 2)]
+    _ = compare(season.map(action => (action, false)))
+    expect [2, 3].map(id => admin().get("/shows/1/sheets/{id}").json_at("positions.1.changes"))
+      == ["[]", `["counts"]`]
+  })
+}
+
+test "a student can't alter another's record, whoever they are" {
+  by = each<Id>(2, 3, 6, 7)  // a marcher, a leaver, a reserve and an outsider
+  season: List<Action> = [
+    :remove(3, :respace, :respace),
+    :reserve(6),
+    :record(4, by, 2),
+    :record(4, 4, 0),
+    :record(4, by, 1),
+  ]
+  with_server(() => _ = compare(season.map(action => (action, false))))
 }
