@@ -29,7 +29,7 @@ fn with_token(name: Str, token: Str) -> TestClient {
 
 pub fn admin() -> TestClient { with_token("admin", admin_token) }
 
-fn add_student(name: Str) -> Int {
+pub fn add_student(name: Str) -> Int {
   body = json.object().text("name", name).text("role", "student").finish()
   admin().post("/accounts", body).int_at("id")
 }

@@ -1,12 +1,13 @@
-// Scenes of what a student's sheet marks. Ann, Bo, Cy, Di, Ed and Flo are students 2 to 7.
+// Scenes of what a student's sheet says. The band's Ann, Bo, Cy, Di, Ed and Flo are students 2
+// to 7.
 import keys { FakeKeys }
 import tasks
 import server/scenarios { TestClient, anonymous, kill, start }
 import server/test_db
 import ./drill { Drill, Formation }
 import ./main {
-  add_band, add_reserve, add_show, admin, admin_token, record, remove, signed_in, substitute,
-  with_server,
+  add_band, add_reserve, add_show, add_student, admin, admin_token, record, remove, signed_in,
+  substitute, with_server,
 }
 import ./samples { formation, notes, rank }
 
@@ -99,5 +100,30 @@ test "records that are made at once with a change are kept, and leave that chang
     expect statuses == [204, 204, 204, 200]
     expect marks(cy, "/shows/1/sheets/4") is (2, `["at","follows"]`) | (3, `["at"]`)
     expect marks(admin(), "/shows/1/sheets/6") == (3, "[]")
+  })
+}
+
+// Student 4 follows 3, who follows 2. Then 3 leaves.
+fn change_leader() {
+  opener = Formation {
+    ..formation("Opener", 0, [rank(0, 4, [2, 3, 4])]),
+    follows: notes([(3, 2), (4, 3)]),
+  }
+
+  expect add_show(Drill { max_stride: 1, marchers: [2, 3, 4], formations: [opener] }).status()
+    == 201
+  expect remove(1, 3, "leave_gap").status() == 200
+}
+
+test "a printed sheet tells namesakes apart by their ids" {
+  with_server(() => {
+    for name in ["Alex", "Alex", "Cy"] { _ = add_student(name) }
+    change_leader()
+    printed = signed_in(4).get("/shows/1/sheets/4/text").body
+    expect printed.starts_with("Fall: Cy, revision 2\n")
+      and printed.contains("Alex #2 (was Alex #3)")
+    expect signed_in(2)
+      .get("/shows/1/sheets/2/text").body
+      .starts_with("Fall: Alex #2, revision 1\n")
   })
 }
