@@ -1,5 +1,6 @@
 // Scenes of what a student's sheet says. The band's Ann, Bo, Cy, Di, Ed and Flo are students 2
 // to 7.
+import json
 import keys { FakeKeys }
 import tasks
 import server/scenarios { TestClient, anonymous, kill, start }
@@ -125,5 +126,44 @@ test "a printed sheet tells namesakes apart by their ids" {
     expect signed_in(2)
       .get("/shows/1/sheets/2/text").body
       .starts_with("Fall: Alex #2, revision 1\n")
+  })
+}
+
+table Namesake | name_as_typed: Str {
+  plain        | "Alex"
+  lower        | "alex"
+  longer       | "Alexa"
+  wildcard     | "Al%"
+}
+
+// Each is an account that's added after the show, and whether it's a student's.
+type Outsiders = List<(Namesake, Bool)> where it.size <= 3
+
+test "a name is printed with its id exactly when another student has it" (
+  cast: [Namesake; 3],
+  outsiders: Outsiders,
+) {
+  with_server(() => {
+    for marcher in cast { _ = add_student(marcher.name_as_typed) }
+    change_leader()
+    var students = cast.map(marcher => marcher)
+    for (outsider, is_student) in outsiders {
+      body = json.object()
+        .text("name", outsider.name_as_typed)
+        .text("role", if is_student { "student" } else { "staff" })
+      expect admin().post("/accounts", body.finish()).status() == 201
+      if is_student { students.push(outsider) }
+    }
+
+    names = List.filled_by(3, i => {
+      is_shared = students.count(other => other == cast[i]) > 1
+      cast[i].name_as_typed + if is_shared { " #{i + 2}" } else { "" }
+    })
+
+    sheets = [2, 3, 4].map(id => signed_in(id).get("/shows/1/sheets/{id}/text").body)
+    on_top = sheets.map(printed => copy printed.cut(',').0)
+    expect Set.of(on_top).size == 3  // Nobody can be handed another's sheet by its name.
+    expect on_top == names.map(name => "Fall: {name}")
+    expect sheets[2].ends_with("  {names[0]} (was {names[1]})\n")
   })
 }
