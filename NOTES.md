@@ -2,6 +2,7 @@
 
 ## Open questions
 - **How far apart do two marchers have to be?** The spec only says that they don't share a spot. Here the grid is a quarter of a step, and two different grid points are two spots, though people couldn't stand that close. So an addition can respace a line to a quarter of a step between marchers. Paths that cross aren't looked for, even if two marchers swap spots head on.
+- **Should names that only look alike get ids too?** An id is printed only where two students' names are exactly the same. So "Alex" and "Alex " with a space after it still look alike on paper, as would a student who is really named "Alex #12".
 
 ## Rules that must always hold
 1. Every active marcher has exactly one spot in each formation, and nobody else has one.
@@ -32,7 +33,7 @@
 - Sheets match formations by name, so one that's renamed shows as dropped and new.
 - A student who has left can still read their own sheet, on which every formation that they knew is dropped. Their record stays if they come back. A reserve has no sheet until they march, so nothing can be recorded for them.
 - Recording a revision for a sheet that the caller can't read gets 404, whatever the body says.
-- A student who has a sheet may see the show's latest revision number, so they can tell that it has changed, but not for whom. Their printed sheet names those they follow, by name alone, so two students with one name look the same there.
+- A student who has a sheet may see the show's latest revision number, so they can tell that it has changed, but not for whom. Their printed sheet names those they follow, and an id after a name tells them that some other student has it.
 - An addition that would take a formation past 2,000 places is refused (`too_many_places`). The newcomer can fill one of its gaps instead.
 - Changes to different shows can conflict in the database, and are then tried again. If many very large ones are made at once, some get 503 and change nothing.
 - All staff share all shows: one server is for one band. Accounts, shows and revisions are never deleted.

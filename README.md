@@ -68,7 +68,7 @@ Students may use these, and see only their own:
 |-|-|
 | `GET /accounts`, `GET /shows` | Lists a page. For the next one, pass the reply's `next` as `?after=` |
 | `GET /shows/:id/sheets/:student` | The sheet, with all that differs from the revision that the student has learned marked. `?since=N` compares with revision N instead |
-| `GET /shows/:id/sheets/:student/text` | The same, for printing |
+| `GET /shows/:id/sheets/:student/text` | The same, for printing. A name that another student's account has too, in any show or none, is printed with its id, as in `Alex #12` |
 | `PUT /shows/:id/sheets/:student/seen` | Records that the student has learned `{"revision": N}`, from 0 to the show's latest. It replaces their last record in that show, even a higher one |
 
 Reading a sheet records nothing. With no record, a sheet is compared with the student's first, and if that's still their only one, everything is new. Just those two revisions are compared, so a change that's later undone isn't marked unless a revision that had it was recorded.

@@ -110,10 +110,20 @@ pub fn visible_shows(user: MaybeStaff<Text>) -> sql.Rows<Shows> {
   Shows.rows().read_only().where("id in (select sheet.show_id from {visible_sheets(user)})")
 }
 
-data Named is Row { id: Int, name: Text }
+data Named is Row { id: Int, name: Text, has_namesake: Bool }
 
-// A printed sheet names whom its student follows. package.stet lets only sheets.stet call this.
+// A printed sheet names whom its student follows. A name that another student has too is given with
+// its account's id. package.stet lets only sheets.stet call this.
 pub fn names_of(edit tx: Tx, ids: [Int]) -> Map<Int, Text> {
-  found = tx.all<Named>("select id, name from {Accounts.whole().shared()} where id = any({ids})")
-  Map.of(found, account => (account.id, account.name))
+  everyone = Accounts.whole().shared()
+  found = tx.all<Named>("""
+    select id, name, exists (
+      select 1 from {everyone} other
+      where other.name = account.name and other.id <> account.id and other.role = {Role.student}
+    ) as has_namesake
+    from {everyone} where id = any({ids})
+    """)
+  Map.of(found, account => {
+    (account.id, if account.has_namesake { "{account.name} #{account.id}" } else { account.name })
+  })
 }

@@ -103,5 +103,9 @@ pub Migrations is db.Schema {
           primary key (student_id, show_id))
         """,
     ),
+    db.step(
+      "index_account_by_name",
+      "create index concurrently if not exists account_by_name on account (name)",
+    ),
   ]
 }
