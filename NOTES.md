@@ -1,7 +1,6 @@
 # Notes
 
 ## Open questions
-- **How far apart do two marchers have to be?** The spec only says that they don't share a spot. Here the grid is a quarter of a step, and two different grid points are two spots, though people couldn't stand that close. So an addition can respace a line to a quarter of a step between marchers. Paths that cross aren't looked for, even if two marchers swap spots head on.
 - **Should names that only look alike get ids too?** An id is printed only where two students' names are exactly the same. So "Alex" and "Alex " with a space after it still look alike on paper, as would a student who is really named "Alex #12".
 
 ## Rules that must always hold
@@ -16,10 +15,13 @@
 9. A stored revision or sheet is never altered or deleted.
 10. An account has at most one token that works.
 11. A drill that's saved can be uploaded again, just as it's served.
+12. No saved drill has two marchers of one formation closer than its `min_spacing`. Removals, substitutions and additions keep that setting.
 
 ## Other rules
 - Lines are straight, so an arc is drawn as several.
 - Travel is measured straight, for followers too, and paths that cross aren't looked for.
+- A drill without `min_spacing` only needs its marchers on different grid points. To have none, leave it out: `null` gets 400. Replacing a drill replaces that setting too.
+- Spacing is compared exactly, with no rounding. Marchers may be exactly `min_spacing` apart, gaps don't count, and two on one point are just a `shared_spot`.
 - Staff trust one another, and may issue each other's tokens. A revision's `made_by` rests on that trust.
 - Respacing a line closes all of its gaps, including older ones.
 - Respacing is refused (`line_too_short`) if one marcher would be left to hold both endpoints. If nobody is left, as with a soloist, the line stays as gaps.
