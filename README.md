@@ -35,6 +35,8 @@ Since revision 1: * changed, + new, - dropped
 
 Lengths are in steps, on a quarter-step grid. `max_stride` is in steps for each count. A formation's `counts` and `follows` describe the move into it. A line is straight. Its `places` are evenly spaced from `from` to `to`, and `null` is a gap.
 
+A drill may also give `min_spacing`, in steps, to a hundredth, above 0 and up to 10. An upload or a change is then refused if it leaves two marchers of a formation closer than that, with a fault such as `{"problem": "too_close", "students": [4, 6]}` for each pair.
+
 Travel is measured straight from one spot to the next, for followers too, and paths that cross aren't looked for. To have a move round a corner checked, draw the corner as a formation of its own.
 
 ## Routes

@@ -302,9 +302,10 @@ spec fn has_formations(draft: Drill, names: [Name]) -> Bool {
 
 // ## What a change may do
 
-// The music, the stride limit and every line's endpoints are as they were.
+// The music, the limits on stride and spacing, and every line's endpoints are as they were.
 spec fn keeps_plan(before: Drill, after: Drill) -> Bool {
   after.max_stride == before.max_stride
+    and after.min_spacing == before.min_spacing
     and after.formations.size == before.formations.size
     and every i, formation in before.formations { keeps_shape(formation, after.formations[i]) }
 }

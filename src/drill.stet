@@ -12,16 +12,21 @@ pub const max_places = 2 * max_marchers  // in one formation, so that there's ro
 pub type Name = Text where 1 <= it.char_count() <= 100
 pub type Counts = Int where 0 <= it <= 10_000
 pub type Stride = Steps where 0 < it <= 100
+pub type Spacing = Steps where 0 < it <= 10
 
 pub data Drill {
-  max_stride: Stride,  // in steps for each count
+  max_stride: Stride,            // in steps for each count
+  min_spacing: Spacing? = none,  // in steps, between any two marchers of a formation
   marchers: List<Student>,
   formations: List<Formation>,
 }
   where marchers.size <= max_marchers and 1 <= formations.size <= max_formations,
     "must have at most 1000 marchers, and 1 to 200 formations"
 
-pub Drill is Json { is_saved = true }
+pub Drill is Json {
+  is_saved = true
+  null_is_none = false
+}
 
 // `counts` and `follows` describe the move into this formation from the one before.
 pub data Formation is Json {

@@ -97,6 +97,14 @@ pub fn distance(a: Point, b: Point) -> Steps {
   Steps.units(if root * root == square { root } else { root + 1 })
 }
 
+// This can't use `distance`, whose rounding would let 1.061 steps pass for 1.07.
+pub fn is_closer(a: Point, b: Point, limit: Steps) -> Bool {
+  claim result == (squared_distance(a, b) < limit.units * limit.units)
+
+  (across, along) = (a.x.units - b.x.units, a.y.units - b.y.units)
+  across * across + along * along < limit.units * limit.units
+}
+
 // Pythagoras, in hundredths of a step.
 pub spec fn squared_distance(a: Point, b: Point) -> Int {
   (a.x.units - b.x.units) * (a.x.units - b.x.units)

@@ -131,7 +131,7 @@ pub fn with_parade(scene: fn()) {
   })
 }
 
-fn stored_drill() -> Drill { json.decode<Drill>(admin().get("/shows/1").json_at("drill")) }
+pub fn stored_drill() -> Drill { json.decode<Drill>(admin().get("/shows/1").json_at("drill")) }
 
 test "a show outlasts a restart, and each revision is kept" {
   with_parade(() => {

@@ -1,7 +1,7 @@
 // The rules that a drill has to keep. Each is stated once for the prover, and once as a search for
 // what breaks it.
 import json { Json }
-import ./drill { Counts, Drill, Follow, Formation, Spot, Stride, Student, max_places }
+import ./drill { Counts, Drill, Follow, Formation, Spacing, Spot, Stride, Student, max_places }
 import ./field { Point, Steps }
 
 // ## What the rules say
@@ -10,6 +10,7 @@ pub spec fn keeps_rules(drill: Drill) -> Bool {
   drill.marchers.all_distinct(student => student)
     and drill.formations.all_distinct(formation => formation.name)
     and every formation in drill.formations { can_be_formed(formation, drill.marchers) }
+    and every formation in drill.formations { has_room(formation.spots(), drill.min_spacing) }
     and every i in 1..drill.formations.size {
       is_within_stride(
         drill.formations[i - 1].spots(),
@@ -41,6 +42,17 @@ pub spec fn has_one_spot_each(spots: [Spot], marchers: [Student]) -> Bool {
 }
 
 pub spec fn shares_no_spot(spots: [Spot]) -> Bool { spots.all_distinct(spot => spot.at) }
+
+pub spec fn has_room(spots: [Spot], min_spacing: Spacing?) -> Bool {
+  spacing = min_spacing else return true
+  every a in spots {
+    every b in spots {
+      if a.student != b.student {
+        field.squared_distance(a.at, b.at) >= spacing.units * spacing.units
+      }
+    }
+  }
+}
 
 pub spec fn can_be_followed(follows: [Follow], marchers: [Student]) -> Bool {
   follows.all_distinct(note => note.follower) and every note in follows {
@@ -87,6 +99,7 @@ pub type Fault =
   | two_spots(Who)
   | not_marching(Who)
   | shared_spot(Point)
+  | too_close(Pair)
   | two_leaders(Who)
   | bad_note(Follow)
   | too_far(Move)
@@ -103,6 +116,9 @@ pub type Fault =
 pub Fault is Json { tag = :member("problem") }
 
 pub data Who { student: Student }
+
+// The lower id is first.
+pub data Pair { students: [Student; 2] }
 
 // A move into the problem's formation.
 pub data Move { student: Student, from: Point, to: Point, steps: Steps, allowed: Steps }
@@ -135,6 +151,7 @@ fn find_problems(drill: Drill) -> List<Problem> {
       + note_faults(formation.follows, drill.marchers)
       + size_faults(formation)
     prove faults.is_empty() == can_be_formed(formation, drill.marchers)
+    faults += close_pairs(spots, drill.min_spacing)
     if i > 0 {
       faults += long_moves(
         drill.formations[i - 1].spots(),
@@ -163,6 +180,26 @@ fn shared_spots(spots: [Spot]) -> List<Fault> {
   claim result.is_empty() == shares_no_spot(spots)
 
   repeats(spots.map(spot => spot.at)).map(point => Fault.shared_spot(point))
+}
+
+// A crowded formation can have millions of these, so the search stops when it has enough to report.
+fn close_pairs(spots: [Spot], min_spacing: Spacing?) -> List<Fault> {
+  claim if shares_no_spot(spots) { result.is_empty() == has_room(spots, min_spacing) }
+
+  spacing = min_spacing else return []
+  var faults = List<Fault>()
+  for i, a in spots {
+    for b in spots[i + 1..] {
+      // Two on one point, or one in two places, have a fault of another kind.
+      if field.is_closer(a.at, b.at, spacing) and a.at != b.at and a.student != b.student {
+        students = [min(a.student, b.student), max(a.student, b.student)]
+        faults.push_unique(:too_close(Pair { students }))
+        if faults.size == max_problems { return faults }
+      }
+    }
+  }
+
+  faults
 }
 
 fn note_faults(follows: [Follow], marchers: [Student]) -> List<Fault> {

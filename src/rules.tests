@@ -62,3 +62,25 @@ test "marchers and formations' names aren't repeated" {
   ]
   expect approve(draft) fails Refusal { .. }
 }
+
+fn faults_when_spaced(
+  min_spacing: Spacing,
+  marchers: [Student],
+  lines: [drill.Line],
+) -> List<Fault> {
+  formations = [samples.formation("Opener", 0, lines)]
+  find_problems(Drill { max_stride: 1, min_spacing, marchers, formations })
+    .map(problem => problem.fault)
+}
+
+test "gaps need no room, and a shared spot or a second spot isn't also too close" {
+  expect faults_when_spaced(1, [1, 2], [rank(0, 1, [1, 0, 0, 0, 2])]) == []
+  expect faults_when_spaced(1, [1, 2], [rank(0, 0, [1, 2])]) == [:shared_spot(at(0, 0))]
+  expect faults_when_spaced(1, [1, 2], [rank(0, 0.5, [2, 1, 2])])
+    == [:two_spots(Who { student: 2 }), :too_close(Pair { students: [1, 2] })]
+}
+
+test "a crowd gets the usual hundred problems" {
+  band = List.filled_by(40, i => i + 1)
+  expect faults_when_spaced(10, band, [rank(0, 9.75, band)]).size == 100
+}
