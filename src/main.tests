@@ -405,7 +405,7 @@ test "a student reads only their own account, shows and sheet" {
 fn set_up_student(name: Str) -> Customer {
   (id, partner, reserve) = (add_student(name), add_student("partner"), add_student("reserve"))
   duet = samples.formation("{name}'s duet", 0, [samples.rank(0, 4, [id, partner])])
-  draft = Drill { max_stride: 1, marchers: [id, partner], formations: [duet] }
+  draft = Drill { max_stride: 1, min_spacing: 1, marchers: [id, partner], formations: [duet] }
   body = json.object().put("title", "{name}'s show").put("drill", draft).finish()
   show = "/shows/{admin().post("/shows", body).int_at("show")}"
   student = signed_in(id)

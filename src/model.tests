@@ -1,9 +1,9 @@
 // Compares the changes with a plain model, which is written from the spec's words and uses floats
 // and brute force. Six students march in two lines through three formations.
 import ./changes { Addition, Placement, Removal, Repair, Substitution }
-import ./drill { Drill, Formation, Line, Name }
+import ./drill { Drill, Formation, Line, Name, Spacing }
 import ./field { Point }
-import ./rules
+import ./rules { Pair, Problem }
 import ./samples { at, notes }
 import ./sheet
 
@@ -94,6 +94,25 @@ fn can_be_marched(show: [Picture], reach: F64) -> Bool {
   }
 
   true
+}
+
+// Returns each two marchers who are on different points but too close, with their formation's name.
+fn crowded(show: [Picture], min_spacing: Spacing?) -> List<(Text, [Int; 2])> {
+  var pairs = List<(Text, [Int; 2])>()
+  least = F64((min_spacing else return pairs).units) / 100.0
+  for i, picture in show {
+    for low in 1..=8 {
+      for high in low + 1..=8 {
+        (x, y) = picture.where_is(low) else continue
+        (to_x, to_y) = picture.where_is(high) else continue
+        if 0.0 < ((x - to_x).powi(2) + (y - to_y).powi(2)).sqrt() < least {
+          pairs.push((names[i], [low, high]))
+        }
+      }
+    }
+  }
+
+  pairs
 }
 
 // Returns none if the step names the wrong people, or a gap that isn't there.
@@ -189,7 +208,7 @@ fn passed_on(take leaders: Map<Int, Int>, gone: Int, heir: Int) -> Map<Int, Int>
   leaders
 }
 
-fn as_drill(show: [Picture], max_stride: drill.Stride) -> Drill {
+fn as_drill(show: [Picture], max_stride: drill.Stride, min_spacing: Spacing?) -> Drill {
   formations = List.filled_by(show.size, i => Formation {
     name: names[i],
     counts,
@@ -201,7 +220,7 @@ fn as_drill(show: [Picture], max_stride: drill.Stride) -> Drill {
     follows: notes(show[i].leaders.map((follower, leader) => (follower, leader))),
   })
 
-  Drill { max_stride, marchers: [1, 2, 3, 4, 5, 6], formations }
+  Drill { max_stride, min_spacing, marchers: [1, 2, 3, 4, 5, 6], formations }
 }
 
 fn as_floats(point: Point) -> (F64, F64) {
@@ -243,14 +262,23 @@ fn changed(take draft: Drill, show: [Picture], step: Step) -> rules.Sound {
   rules.approve(draft)
 }
 
-fn compare(steps: [Step], max_stride: drill.Stride) {
-  var show = opening(), sound = rules.approve(as_drill(opening(), max_stride))
+fn compare(steps: [Step], max_stride: drill.Stride, min_spacing: Spacing? = none) {
+  var show = opening(), sound = rules.approve(as_drill(opening(), max_stride, min_spacing))
   for step in steps {
     expected = modeled(show, step)
-    is_allowed =
+    can_march =
       expected is some(next) and can_be_marched(next, F64(max_stride.units * counts) / 100.0)
-    sound = changed(sound.drill, show, step) catch _ {
+    too_close = crowded(expected else [], min_spacing)
+    is_allowed = can_march and too_close.is_empty()
+    sound = changed(sound.drill, show, step) catch refusal {
       expect not is_allowed
+      if can_march {
+        expect refusal.problems.size == too_close.size
+          and too_close.all(((formation, students)) => {
+            refusal.problems.has(Problem { formation, fault: :too_close(Pair { students }) })
+          })
+      }
+
       continue
     }
 
@@ -295,4 +323,16 @@ test "every way to fill the gaps of one or two leavers agrees with the model" {
 
 test "every pair of additions agrees with the model" {
   compare([:add(7, each(1..7), each(false, true)), :add(8, each(1..8), each(false, true))], 3)
+}
+
+// The opening's closest marchers are one step apart.
+type Room = Spacing where it <= 1
+
+test "any series of changes with a spacing agrees with the model" (steps: List<Step>, room: Room) {
+  compare(steps, 3, room)
+}
+
+test "every addition and respacing with a spacing agrees with the model" {
+  added = Step.add(7, each(1..7), each(false, true))
+  compare([added, :remove(each(1..8), [:respace; 3])], 3, each<Spacing>(0.25, 0.5, 0.56, 0.75, 1))
 }

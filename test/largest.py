@@ -57,7 +57,7 @@ def drill(marchers, line_size):
         "lines": [line(row, number % 2) for row in range(len(marchers) // line_size)],
         "follows": [{"follower": b, "leader": a} for a, b in zip(marchers, marchers[1:])],
     } for number in range(FORMATIONS)]
-    return {"max_stride": 1, "marchers": marchers, "formations": formations}
+    return {"max_stride": 1, "min_spacing": 2, "marchers": marchers, "formations": formations}
 
 
 def wide_name(number):
@@ -73,7 +73,7 @@ def send_widest_bodies(band):
     lines = [solo(-1000 + row / 4, student) for row, student in enumerate(band + [None] * MARCHERS)]
     ring = [{"follower": b, "leader": a} for a, b in zip(band, band[1:] + band[:1])]
     names = [wide_name(number) for number in range(FORMATIONS)]
-    widest = {"max_stride": 100, "marchers": band, "formations": [
+    widest = {"max_stride": 100, "min_spacing": 0.25, "marchers": band, "formations": [
         {"name": name, "counts": 10_000, "lines": lines, "follows": ring} for name in names
     ]}
 
@@ -116,6 +116,15 @@ def main():
     assert len(refused["problems"]) == 100
     crowded["formations"][0]["lines"] *= 2
     call("PUT", "/shows/1/drill", {"based_on": 3, "drill": crowded}, 400)
+
+    # Nearly every two marchers are too close, and each problem has a long name.
+    huddle = drill(band, 40) | {"min_spacing": 10}
+    for number, formation in enumerate(huddle["formations"]):
+        formation["name"] = wide_name(number)
+        for row, line in enumerate(formation["lines"]):
+            line["from"], line["to"] = {"x": 0, "y": row / 4}, {"x": 9.75, "y": row / 4}
+    refused = call("PUT", "/shows/1/drill", {"based_on": 3, "drill": huddle}, 422)
+    assert [problem["fault"]["problem"] for problem in refused["problems"]] == ["too_close"] * 100
 
     newcomer = {"based_on": 3, "student": reserve, "place": {"after": band[0]}}
     refused = call("POST", "/shows/1/additions", newcomer, 422)
