@@ -46,12 +46,12 @@ pub spec fn shares_no_spot(spots: [Spot]) -> Bool { spots.all_distinct(spot => s
 pub spec fn has_room(spots: [Spot], min_spacing: Spacing?) -> Bool {
   spacing = min_spacing else return true
   every a in spots {
-    every b in spots {
-      if a.student != b.student {
-        field.squared_distance(a.at, b.at) >= spacing.units * spacing.units
-      }
-    }
+    every b in spots { is_clear_of(a, b, spacing) }
   }
+}
+
+spec fn is_clear_of(a: Spot, b: Spot, spacing: Spacing) -> Bool {
+  a.student == b.student or field.squared_distance(a.at, b.at) >= spacing.units * spacing.units
 }
 
 pub spec fn can_be_followed(follows: [Follow], marchers: [Student]) -> Bool {
@@ -189,7 +189,23 @@ fn close_pairs(spots: [Spot], min_spacing: Spacing?) -> List<Fault> {
   spacing = min_spacing else return []
   var faults = List<Fault>()
   for i, a in spots {
-    for b in spots[i + 1..] {
+    invariant if not faults.is_empty() { not has_room(spots, min_spacing) }
+    invariant if faults.is_empty() and shares_no_spot(spots) {
+      every done in 0..i {
+        every j in done + 1..spots.size { is_clear_of(spots[done], spots[j], spacing) }
+      }
+    }
+
+    for j in i + 1..spots.size {
+      invariant if not faults.is_empty() { not has_room(spots, min_spacing) }
+      invariant if faults.is_empty() and shares_no_spot(spots) {
+        every done in 0..i {
+          every k in done + 1..spots.size { is_clear_of(spots[done], spots[k], spacing) }
+        } and every k in i + 1..j { is_clear_of(a, spots[k], spacing) }
+      }
+
+      b = spots[j]
+
       // Two on one point, or one in two places, have a fault of another kind.
       if field.is_closer(a.at, b.at, spacing) and a.at != b.at and a.student != b.student {
         students = [min(a.student, b.student), max(a.student, b.student)]
