@@ -86,6 +86,12 @@ proof fn handed_drill(before: Drill, after: Drill, student: Student, successor: 
     handed_spots(formation.spots(), before.marchers, after.marchers, student, successor)
   }
 
+  prove every i, formation in before.formations {
+    rules.has_room(after.formations[i].spots(), after.min_spacing)
+  } by {
+    handed_room(formation.spots(), before.min_spacing, student, successor)
+  }
+
   prove every i in 1..before.formations.size {
     rules.is_within_stride(
       after.formations[i - 1].spots(),
@@ -129,6 +135,16 @@ proof fn handed_spots(
   require rules.has_one_spot_each(spots, before), rules.shares_no_spot(spots)
   claim rules.has_one_spot_each(handed(spots, student, successor), after)
   claim rules.shares_no_spot(handed(spots, student, successor))
+}
+
+proof fn handed_room(
+  spots: [Spot],
+  min_spacing: drill.Spacing?,
+  student: Student,
+  successor: Student?,
+) {
+  require rules.has_room(spots, min_spacing)
+  claim rules.has_room(handed(spots, student, successor), min_spacing)
 }
 
 proof fn handed_moves(

@@ -9,8 +9,9 @@ import ./field { Point, Steps }
 pub spec fn keeps_rules(drill: Drill) -> Bool {
   drill.marchers.all_distinct(student => student)
     and drill.formations.all_distinct(formation => formation.name)
-    and every formation in drill.formations { can_be_formed(formation, drill.marchers) }
-    and every formation in drill.formations { has_room(formation.spots(), drill.min_spacing) }
+    and every formation in drill.formations {
+      can_be_formed(formation, drill.marchers, drill.min_spacing)
+    }
     and every i in 1..drill.formations.size {
       is_within_stride(
         drill.formations[i - 1].spots(),
@@ -21,9 +22,10 @@ pub spec fn keeps_rules(drill: Drill) -> Bool {
     }
 }
 
-spec fn can_be_formed(formation: Formation, marchers: [Student]) -> Bool {
+spec fn can_be_formed(formation: Formation, marchers: [Student], min_spacing: Spacing?) -> Bool {
   has_one_spot_each(formation.spots(), marchers)
     and shares_no_spot(formation.spots())
+    and has_room(formation.spots(), min_spacing)
     and can_be_followed(formation.follows, marchers)
     and can_be_uploaded(formation)
 }
@@ -148,10 +150,10 @@ fn find_problems(drill: Drill) -> List<Problem> {
     spots = formation.spots()
     var faults = casting_faults(spots, drill.marchers)
       + shared_spots(spots)
+      + close_pairs(spots, drill.min_spacing)
       + note_faults(formation.follows, drill.marchers)
       + size_faults(formation)
-    prove faults.is_empty() == can_be_formed(formation, drill.marchers)
-    faults += close_pairs(spots, drill.min_spacing)
+    prove faults.is_empty() == can_be_formed(formation, drill.marchers, drill.min_spacing)
     if i > 0 {
       faults += long_moves(
         drill.formations[i - 1].spots(),
@@ -189,7 +191,6 @@ fn close_pairs(spots: [Spot], min_spacing: Spacing?) -> List<Fault> {
   spacing = min_spacing else return []
   var faults = List<Fault>()
   for i, a in spots {
-    invariant if not faults.is_empty() { not has_room(spots, min_spacing) }
     invariant if faults.is_empty() and shares_no_spot(spots) {
       every done in 0..i {
         every j in done + 1..spots.size { is_clear_of(spots[done], spots[j], spacing) }
