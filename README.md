@@ -81,6 +81,7 @@ A show has up to 1,000 marchers and 200 formations, with coordinates from -1000 
 
 **Checked on every change.** A drill is saved only after a check, which is proved to pass exactly when all of these hold:
 - Every marcher is listed once and has exactly one spot in each formation, nobody else has one, and no two share a spot.
+- If the drill has a `min_spacing`, no two marchers of a formation are closer than that.
 - No straight move between two formations is longer than its counts times the stride limit.
 - Every note names two different marchers, and nobody has two leaders.
 - No two formations have the same name, and none has over 2,000 places.
@@ -89,7 +90,7 @@ A show has up to 1,000 marchers and 200 formations, with coordinates from -1000 
 
 **Proved of a drill and its changes.**
 - A line's first and last places are its endpoints. The others are on the nearest grid points to even spacing, and in order. A formation's spots are just its lines' filled places.
-- A removal, a substitution or an addition keeps every line's endpoints and the order of its other marchers, and leaves other lines alone.
+- A removal, a substitution or an addition keeps the drill's `min_spacing`, every line's endpoints and the order of its other marchers, and leaves other lines alone.
 - A substitution, leaving a gap or filling one moves nobody else. Respacing after a removal leaves no gap in a line that still has marchers.
 - A newcomer is in the gap that was asked for, or just before or after the marcher who was named, with that line's gaps closed.
 - After a removal, the leaver's followers follow the leaver's leader, unless they'd follow themselves. A substitute takes over the leaver's notes, and a newcomer joins a chain as NOTES.md says. Everyone else's notes are kept.
@@ -105,9 +106,10 @@ A show has up to 1,000 marchers and 200 formations, with coordinates from -1000 
 
 **Where the proofs stop.** They cover calls that return, and not one that panics or runs out of memory. They can't see what a SQL statement does, or that a route passes on the right request and caller. So these are **only tested**:
 - Storing and finding drills, sheets and reserves. src/series.tests sends drawn series of changes to two shows, and compares `revised_sheets`, the reserves, and each student's sheet since every revision with what follows from the drills.
+- Recording what a student has learned, and comparing their sheet with that revision. Those series make records too, and after each action, a student who relearns only what's marked has to end up with the latest drill.
 - That a change is saved whole or not at all, under crashes and lost connections, and when changes race or are retried.
-- Who may read what. src/privacy.tests plays scenes twice with a difference in one student's sheet, and compares the other students' replies on every route, but not how long they take.
+- Who may read what, and who may alter a record. src/privacy.tests plays scenes twice with a difference in one student's sheet or record, and compares the other students' replies on every route, but not how long they take.
 - That a new token ends the last, and that a drill as it's served is small enough to upload.
-- The printed sheet, a chart's gaps, and which problems a refusal lists.
+- The printed sheet and its namesakes' ids, a chart's gaps, and which problems a refusal lists.
 
 src/model.tests also compares series of changes with a plain model, and test/largest.py runs the largest show through the built program.
