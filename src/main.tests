@@ -243,7 +243,9 @@ test "whatever fails, a change is saved with its sheets and reserves, or not at 
     _ = add_reserve(6)
     before = whole_show()
     reply = simulate(() => substitute(1, 3, 6))
-    wait(3m)  // A write goes on after its client is cut off, for up to the route's limit of 2m.
+
+    // A write goes on after its client is cut off, for up to the route's limit of 2m.
+    if reply.end is not :status(_) { wait(3m) }
     expect becomes_true(5m, () => admin().get("/shows/1").end is :status(200))
 
     if stored_drill() == parade() {
