@@ -1,7 +1,7 @@
 # Notes
 
 ## Open questions
-- **Should names that only look alike get ids too?** An id is printed only where two students' names are exactly the same. So "Alex" and "Alex " with a space after it still look alike on paper, as would a student who is really named "Alex #12".
+None.
 
 ## Rules that must always hold
 1. Every active marcher has exactly one spot in each formation, and nobody else has one.
@@ -16,6 +16,9 @@
 10. An account has at most one token that works.
 11. A drill that's saved can be uploaded again, just as it's served.
 12. No saved drill has two marchers of one formation closer than its `min_spacing`. Removals, substitutions and additions keep that setting.
+13. A preview changes no drill, sheet, reserve or record, and tells exactly what the same request would do if it were sent next without `preview`.
+14. Where a repair or a place is left to the service, it takes the best choice that works, and says `no_workable_choice` only when none does.
+15. Removing a marcher with `auto` in every formation is never refused.
 
 ## Other rules
 - Lines are straight, so an arc is drawn as several.
@@ -31,10 +34,16 @@
 - Followers may form a ring, and several may follow one leader. When a leader who follows nobody leaves, their followers' notes are dropped.
 - A newcomer between two marchers, one of whom follows the other, is put between them in the chain. At the end of a line, they extend the chain if the two nearest marchers are in one: a new head takes over the old head's leader, and a new tail all of the old tail's followers, even in other lines. Otherwise they get no note. If those two follow each other, a newcomer between them leads the later one in the line, and one at the end leads the nearer.
 - Where several gaps lie on the point that's asked for, a newcomer fills the first in the formation's list.
+- `auto` counts a move once, however many who stood still now have to travel in it. The leaver doesn't count.
+- `gap_near` measures to the named marcher's spot in that formation. Its `not_marching` names the first formation that it applies to, and comes before that formation's `no_such_gap`.
+- If anything is left to the service, a rule that's broken in a formation that was given outright is `no_workable_choice` too, even `too_many_places`. If `except` overrides `auto` or `gap_near` in every formation, nothing is left to it.
+- A preview doesn't use up its `idempotency-key`. Each repeat is worked out afresh, and the real request can follow under the same key. Once a real request has used a key, a preview under it gets 409, as any different request does.
+- `moved` counts spots alone, against the latest revision. A change of counts, leader or order, or a dropped formation, revises a sheet but moves nobody.
 - A substitute has to be one of the show's reserves, but any student can be added. A reserve who starts marching stops being one, and someone who leaves doesn't become one.
 - Sheets match formations by name, so one that's renamed shows as dropped and new.
 - A student who has left can still read their own sheet, on which every formation that they knew is dropped. Their record stays if they come back. A reserve has no sheet until they march, so nothing can be recorded for them.
 - Recording a revision for a sheet that the caller can't read gets 404, whatever the body says.
+- Only exactly equal names get ids on a printed sheet. So "Alex" and "Alex " with a space after it get none, and nor does a student who is really named "Alex #12".
 - A student who has a sheet may see the show's latest revision number, so they can tell that it has changed, but not for whom. Their printed sheet names those they follow, and an id after a name tells them that some other student has it.
 - An addition that would take a formation past 2,000 places is refused (`too_many_places`). The newcomer can fill one of its gaps instead.
 - Changes to different shows can conflict in the database, and are then tried again. If many very large ones are made at once, some get 503 and change nothing.
