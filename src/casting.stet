@@ -3,8 +3,11 @@ import format
 import json { Json }
 import server/db { Tx }
 import server/http { Staff }
+import server/row_ids
 import server/verbs { Verbs }
-import ./changes { Addition, Removal, Substitution }
+import ./changes { Addition, Repair, Substitution }
+import ./drill { Name }
+import ./planning { AskedRemoval }
 import ./reserves
 import ./revisions { Saved }
 
@@ -21,21 +24,30 @@ pub fn add_routes(edit router: http.Router<Text>) {
 data Order<T> { based_on: Int, change: format.Flat<T> }
 Order<T: Json> is Json
 
-fn remove(staff: Staff<Text>, edit tx: Tx, id: Int, order: Order<Removal>) -> Saved {
-  revisions.revise(edit tx, staff, id, order.based_on, :removal, draft => {
-    changes.remove(edit draft, order.change.value)
+// `chosen` is left out if nothing was left to the service.
+data Planned<T> { saved: format.Flat<Saved>, chosen: Map<Name, T>? }
+Planned<T: Json> is Json
+
+// The names are those of a revision's formations, and a revision is never deleted.
+Planned<T: Json> is row_ids.Searchable { skip chosen }
+
+fn remove(staff: Staff<Text>, edit tx: Tx, id: Int, order: Order<AskedRemoval>) -> Planned<Repair> {
+  (saved, chosen) = revisions.revise(edit tx, staff, id, order.based_on, :removal, draft => {
+    planning.remove(edit draft, order.change.value)
   })
+
+  Planned { saved: format.Flat(saved), chosen }
 }
 
 fn substitute(staff: Staff<Text>, edit tx: Tx, id: Int, order: Order<Substitution>) -> Saved {
   in_reserve = reserves.of_show(edit tx, staff, id)
   revisions.revise(edit tx, staff, id, order.based_on, :substitution, draft => {
     changes.substitute(edit draft, order.change.value, in_reserve)
-  })
+  }).0
 }
 
 fn add(staff: Staff<Text>, edit tx: Tx, id: Int, order: Order<Addition>) -> Saved {
   revisions.revise(edit tx, staff, id, order.based_on, :addition, draft => {
     changes.add(edit draft, order.change.value)
-  })
+  }).0
 }

@@ -35,7 +35,7 @@ pub fn remove(edit draft: Drill, removal: Removal) {
   }
 
   student = removal.student
-  if not draft.marchers.has(student) { fail refusal(none, :not_marching(Who { student })) }
+  require_marcher(draft, student)
   require_formations(draft, removal.except.keys())
 
   draft.formations = draft.formations.map(formation => {
@@ -45,7 +45,7 @@ pub fn remove(edit draft: Drill, removal: Removal) {
   draft.marchers.retain(id => id != student)
 }
 
-fn formation_without(formation: Formation, student: Student, repair: Repair) -> Formation {
+pub fn formation_without(formation: Formation, student: Student, repair: Repair) -> Formation {
   claim succeeds == can_repair(formation, student, repair)
   claim if succeeds { is_without(formation, result, student, repair) }
 
@@ -91,7 +91,7 @@ pub fn substitute(edit draft: Drill, substitution: Substitution, reserves: [Stud
   }
 
   (student, reserve) = (substitution.student, substitution.reserve)
-  if not draft.marchers.has(student) { fail refusal(none, :not_marching(Who { student })) }
+  require_marcher(draft, student)
   if not reserves.has(reserve) { fail refusal(none, :not_a_reserve(Who { student: reserve })) }
 
   draft.marchers = draft.marchers.map(id => if id == student { reserve } else { id })
@@ -238,7 +238,11 @@ fn hand_over(line: Line, student: Student, successor: Student?) -> Line {
   }
 }
 
-fn require_formations(draft: Drill, names: [Name]) {
+pub fn require_marcher(draft: Drill, student: Student) {
+  if not draft.marchers.has(student) { fail refusal(none, :not_marching(Who { student })) }
+}
+
+pub fn require_formations(draft: Drill, names: [Name]) {
   for name in names {
     if not draft.formations.any(formation => formation.name == name) {
       fail refusal(name, :no_such_formation)
@@ -246,7 +250,7 @@ fn require_formations(draft: Drill, names: [Name]) {
   }
 }
 
-fn refusal(take formation: Text?, fault: Fault) -> Refusal {
+pub fn refusal(take formation: Text?, fault: Fault) -> Refusal {
   Refusal { problems: [Problem { formation, fault }] }
 }
 

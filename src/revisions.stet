@@ -57,15 +57,16 @@ pub fn create(edit tx: Tx, staff: Staff<Text>, title: Name, take draft: Drill) -
   save(edit tx, staff, show, :drawn, sound)
 }
 
-// Saves what `change` makes of the latest drill, if that's still revision `based_on`.
-pub fn revise(
+// Saves what `change` makes of the latest drill, if that's still revision `based_on`. It also
+// returns what `change` does.
+pub fn revise<R>(
   edit tx: Tx,
   staff: Staff<Text>,
   show_id: Int,
   based_on: Int,
   kind: Kind,
-  change: pure fn(edit Drill) fails Refusal,
-) -> Saved {
+  change: pure fn(edit Drill) -> R fails Refusal,
+) -> (Saved, R) {
   // What's saved comes straight after the revision that its author saw, under the show's lock.
   claim before save(_, _, locked, _, _) {
     lock_show(_, _, show_id) returned locked
@@ -73,7 +74,9 @@ pub fn revise(
       and load(_, _, locked.id, based_on) returned _
   }
 
-  claim if succeeds { save(_, _, _, _, _) returned result }
+  claim if succeeds {
+    last save(_, _, _, _, _) returned saved and saved == result.0
+  }
 
   show = lock_show(edit tx, staff, show_id)
   if show.revision != based_on {
@@ -81,14 +84,14 @@ pub fn revise(
   }
 
   var draft = load(edit tx, staff, show.id, show.revision)
-  sound = {
-    change(edit draft)
-    rules.approve(draft)
+  (outcome, sound) = {
+    made = change(edit draft)
+    (made, rules.approve(draft))
   } catch refusal {
     fail refusals.to_error(refusal)
   }
 
-  save(edit tx, staff, show, kind, sound)
+  (save(edit tx, staff, show, kind, sound), outcome)
 }
 
 fn save(edit tx: Tx, staff: Staff<Text>, show: Show, kind: Kind, sound: Sound) -> Saved {

@@ -22,7 +22,11 @@ pub spec fn keeps_rules(drill: Drill) -> Bool {
     }
 }
 
-spec fn can_be_formed(formation: Formation, marchers: [Student], min_spacing: Spacing?) -> Bool {
+pub spec fn can_be_formed(
+  formation: Formation,
+  marchers: [Student],
+  min_spacing: Spacing?,
+) -> Bool {
   has_one_spot_each(formation.spots(), marchers)
     and shares_no_spot(formation.spots())
     and has_room(formation.spots(), min_spacing)
@@ -114,6 +118,7 @@ pub type Fault =
   | band_is_full
   | no_such_gap
   | several_gaps
+  | no_workable_choice
 
 pub Fault is Json { tag = :member("problem") }
 
@@ -147,17 +152,11 @@ fn find_problems(drill: Drill) -> List<Problem> {
   var problems = listed_twice + named_twice
   for i, formation in drill.formations {
     if problems.size >= max_problems { break }
-    spots = formation.spots()
-    var faults = casting_faults(spots, drill.marchers)
-      + shared_spots(spots)
-      + close_pairs(spots, drill.min_spacing)
-      + note_faults(formation.follows, drill.marchers)
-      + size_faults(formation)
-    prove faults.is_empty() == can_be_formed(formation, drill.marchers, drill.min_spacing)
+    var faults = formation_faults(formation, drill.marchers, drill.min_spacing)
     if i > 0 {
       faults += long_moves(
         drill.formations[i - 1].spots(),
-        spots,
+        formation.spots(),
         formation.counts,
         drill.max_stride,
       )
@@ -167,6 +166,22 @@ fn find_problems(drill: Drill) -> List<Problem> {
   }
 
   problems
+}
+
+// Returns what's wrong with a formation itself, whatever comes before or after it.
+pub fn formation_faults(
+  formation: Formation,
+  marchers: [Student],
+  min_spacing: Spacing?,
+) -> List<Fault> {
+  claim result.is_empty() == can_be_formed(formation, marchers, min_spacing)
+
+  spots = formation.spots()
+  casting_faults(spots, marchers)
+    + shared_spots(spots)
+    + close_pairs(spots, min_spacing)
+    + note_faults(formation.follows, marchers)
+    + size_faults(formation)
 }
 
 fn casting_faults(spots: [Spot], marchers: [Student]) -> List<Fault> {
@@ -237,7 +252,7 @@ fn size_faults(formation: Formation) -> List<Fault> {
   if formation.place_count() > max_places { [:too_many_places] } else { [] }
 }
 
-fn long_moves(starts: [Spot], ends: [Spot], counts: Counts, max_stride: Stride) -> List<Fault> {
+pub fn long_moves(starts: [Spot], ends: [Spot], counts: Counts, max_stride: Stride) -> List<Fault> {
   claim if starts.all_distinct(spot => spot.student) {
     result.is_empty() == is_within_stride(starts, ends, counts, max_stride)
   }

@@ -85,5 +85,12 @@ fn add_show(staff: Staff<Text>, edit tx: Tx, new: NewShow) -> Created<Saved> {
 data Redrawing is Json { based_on: Int, drill: Upload }
 
 fn redraw(staff: Staff<Text>, edit tx: Tx, id: Int, redrawing: Redrawing) -> Saved {
-  revisions.revise(edit tx, staff, id, redrawing.based_on, :drawn, draft => draft = redrawing.drill)
+  revisions.revise(
+    edit tx,
+    staff,
+    id,
+    redrawing.based_on,
+    :drawn,
+    draft => draft = redrawing.drill,
+  ).0
 }

@@ -1,0 +1,142 @@
+// Scenes in which the service chooses. Ann, Bo, Cy, Di, Ed and Flo are students 2 to 7.
+import keys { FakeKeys }
+import server/scenarios { Reply }
+import ./drill { Counts, Drill, Formation, Line, Spacing, Student }
+import ./field { Coordinate, Point }
+import ./main { add_band, add_show, admin, admin_token, redraw, stored_drill, with_server }
+import ./samples { at, formation, rank }
+
+with scenarios
+
+with Keys, KeyChecks =
+  FakeKeys.with_keys([("DATABASE_URL", "".bytes), ("ADMIN_TOKEN", admin_token.bytes)])
+
+fn rank_at(name: Str, counts: Counts, y: Coordinate) -> Formation {
+  formation(name, counts, [rank(y, 6, [2, 3, 4, 5])])
+}
+
+fn pairs_at(name: Str, counts: Counts, y: Coordinate) -> Formation {
+  formation(name, counts, [rank(y, 2, [2, 3]), Line { ..rank(y, 6, [4, 5]), from: at(4, y) }])
+}
+
+pub fn ranks_then_pairs(last_counts: Counts = 8) -> List<Formation> {
+  [rank_at("A", 0, 0), rank_at("B", 4, 4), pairs_at("C", last_counts, 8)]
+}
+
+pub fn with_show(formations: [Formation], scene: fn(), min_spacing: Spacing? = none) {
+  marchers = formations[0].spots().map(spot => spot.student)
+  with_server(() => {
+    add_band()
+    expect add_show(Drill { max_stride: 1, min_spacing, marchers, formations }).status() == 201
+    scene()
+  })
+}
+
+fn remove_auto(student: Student, except: Str = `{}`) -> Reply {
+  admin().post(
+    "/shows/1/removals",
+    "\{\"based_on\":1,\"student\":{student},\"repair\":\"auto\",\"except\":{except}\}",
+  )
+}
+
+fn spots_of(student: Student) -> List<Point> {
+  stored_drill().formations
+    .flat_map(each_one => each_one.spots())
+    .filter(spot => spot.student == student)
+    .map(spot => spot.at)
+}
+
+fn expect_only(reply: Reply, formation: Str, problem: Str) {
+  expect reply.status() == 422 and reply.int_at("problems.size") == 1
+  expect reply.text_at("problems.0.formation") == formation
+  expect reply.text_at("problems.0.fault.problem") == problem
+  expect admin().get("/shows/1").int_at("revision") == 1
+}
+
+test "auto respaces two formations that can only be respaced together" {
+  with_show(ranks_then_pairs(), () => {
+    expect_only(remove_auto(3, `{"C":"respace"}`), "C", "line_too_short")
+    expect remove_auto(3).body
+      == `{"show":1,"revision":2,"revised_sheets":[3,4],"chosen":{"A":"respace","B":"respace","C":"leave_gap"}}`
+    expect spots_of(4) == [at(3, 0), at(3, 4), at(4, 8)]
+  })
+}
+
+test "auto leaves every gap if respacing would make a later move too long" {
+  with_show(ranks_then_pairs(4), () => {
+    reply = remove_auto(3)
+    expect reply.json_at("chosen") == `{"A":"leave_gap","B":"leave_gap","C":"leave_gap"}`
+    expect reply.json_at("revised_sheets") == "[3]"
+  })
+}
+
+fn with_halt(scene: fn()) {
+  with_show([rank_at("A", 0, 0), rank_at("B", 8, 0), pairs_at("C", 4, 4)], scene)
+}
+
+test "auto would rather leave gaps than have someone travel who stood still" {
+  with_halt(() => {
+    expect remove_auto(3).json_at("chosen") == `{"A":"leave_gap","B":"leave_gap","C":"leave_gap"}`
+  })
+}
+
+test "a repair that's given outright is made, and auto chooses around it if it can" {
+  with_halt(() => {
+    expect_only(remove_auto(3, `{"B":"respace"}`), "C", "no_workable_choice")
+    expect remove_auto(3, `{"A":"respace"}`).json_at("chosen")
+      == `{"B":"leave_gap","C":"leave_gap"}`
+    expect spots_of(4) == [at(3, 0), at(4, 0), at(4, 4)]
+  })
+}
+
+test "auto keeps the least spacing, and leaves a soloist's gap" {
+  (min_spacing, leaver, chosen, cy) = each<(Spacing?, Student, Str, Coordinate)>(
+    (1, 3, "leave_gap", 8.25),
+    (none, 3, "respace", 6.25),
+    (1, 6, "leave_gap", 8.25),
+    (none, 6, "leave_gap", 8.25),
+  )
+  lines = [rank(0, 12.5, [2, 3, 4, 5]), Line { from: at(6, 0), to: at(6, 0), places: [6] }]
+  with_show([formation("A", 0, lines)], min_spacing: min_spacing, scene: () => {
+    expect remove_auto(leaver).text_at("chosen.A") == chosen and spots_of(4) == [at(cy, 0)]
+  })
+}
+
+test "auto can be asked for in just some formations" {
+  with_show(ranks_then_pairs(), () => {
+    body = `{"based_on":1,"student":3,"repair":"respace","except":{"C":"auto"}}`
+    expect admin().post("/shows/1/removals", body).json_at("chosen") == `{"C":"leave_gap"}`
+  })
+}
+
+test "a removal that leaves nothing to choose has its own problems, and no `chosen`" {
+  with_show(ranks_then_pairs(), () => {
+    expect_only(remove_auto(3, `{"A":"respace","B":"leave_gap","C":"leave_gap"}`), "B", "too_far")
+    expect remove_auto(3, `{"A":"leave_gap","B":"leave_gap","C":"leave_gap"}`).body
+      == `{"show":1,"revision":2,"revised_sheets":[3]}`
+  })
+}
+
+test "a fault in a removal itself comes before there being no choice" {
+  with_show(ranks_then_pairs(), () => {
+    expect remove_auto(6).json_at("problems")
+      == `[{"fault":{"problem":"not_marching","student":6}}]`
+    expect_only(remove_auto(3, `{"A":"respace","B":"leave_gap"}`), "B", "no_workable_choice")
+    expect_only(
+      remove_auto(3, `{"A":"respace","B":"leave_gap","D":"auto"}`),
+      "D",
+      "no_such_formation",
+    )
+    except = `{"A":"auto","B":"leave_gap","C":"respace"}`
+    expect_only(remove_auto(3, except), "C", "line_too_short")
+  })
+}
+
+test "a retry gets the choices that were made" {
+  with_show(ranks_then_pairs(), () => {
+    arranger = admin().with_header("idempotency-key", "k")
+    body = `{"based_on":1,"student":3,"repair":"auto"}`
+    first = arranger.post("/shows/1/removals", body)
+    expect first.status() == 200 and arranger.post("/shows/1/removals", body).body == first.body
+  })
+}

@@ -1,0 +1,111 @@
+// Chooses the repairs and places that staff leave to the service. The change is then made just as
+// if they had given those outright, and its draft goes through `rules.approve` like any other.
+import json { Json }
+import ./changes { Removal, Repair }
+import ./drill { Drill, Formation, Name, Spot, Student }
+import ./rules
+import ./search
+
+// ## Removing a marcher
+
+pub type AskedRepair = leave_gap | respace | auto
+pub AskedRepair is Json
+
+pub data AskedRemoval is Json {
+  student: Student,
+  repair: AskedRepair,
+  except: Map<Name, AskedRepair> = Map(),
+}
+
+// Returns the repairs that were chosen, or none if they were all given outright.
+pub fn remove(edit draft: Drill, asked: AskedRemoval) -> Map<Name, Repair>? {
+  changes.require_marcher(draft, asked.student)
+  changes.require_formations(draft, asked.except.keys())
+
+  options = draft.formations.map(formation => {
+    repairs_for(formation, asked.student, asked.in_formation(formation.name))
+  })
+
+  has_choice = draft.formations.any(formation => asked.in_formation(formation.name) is :auto)
+  repairs = if has_choice {
+    best_repairs(draft, asked.student, options)
+  } else {
+    options.map(only => only[0])
+  }
+
+  var except = by_name(draft, repairs)
+  changes.remove(edit draft, Removal { student: asked.student, repair: :leave_gap, except })
+  except.retain((name, _) => asked.in_formation(name) is :auto)
+  if has_choice { except } else { none }
+}
+
+fn AskedRemoval.in_formation(self, name: Name) -> AskedRepair { @except.get(name) else @repair }
+
+// Respacing is listed first, so that it wins a tie.
+fn repairs_for(formation: Formation, student: Student, asked: AskedRepair) -> List<Repair> {
+  match asked {
+    :leave_gap => [:leave_gap]
+    :respace => [:respace]
+    :auto => {
+      leaves_two =
+        formation.lines.any(line => line.places.has(student) and line.marchers().size > 2)
+      if leaves_two { [:respace, :leave_gap] } else { [:leave_gap] }
+    }
+  }
+}
+
+// A repair that keeps its own formation's rules, and where it puts everyone.
+data Repaired { repair: Repair, spots: List<Spot> }
+
+// No number of formations respaced is worth one more move that makes someone travel.
+const gap_cost = 1
+const stirring_cost = drill.max_formations * gap_cost + 1
+
+// Returns one of the `options` for each formation.
+fn best_repairs(draft: Drill, student: Student, options: [List<Repair>]) -> List<Repair> {
+  staying = draft.marchers.filter(id => id != student)
+  stages = List.filled_by(draft.formations.size, i => options[i].filter_map(repair => {
+    after = changes.formation_without(draft.formations[i], student, repair)
+    if not rules.formation_faults(after, staying, draft.min_spacing).is_empty() { return none }
+    Repaired { repair, spots: after.spots() }
+  }))
+
+  spots = draft.formations.map(formation => formation.spots())
+  picks = search.best_picks(stages.map(stage => stage.size), (i, from, to) => {
+    end = stages[i][to]
+    cost = if end.repair is :leave_gap { gap_cost } else { 0 }
+    if i == 0 { return cost }
+
+    start = stages[i - 1][from]
+    counts = draft.formations[i].counts
+    if not rules.long_moves(start.spots, end.spots, counts, draft.max_stride).is_empty() {
+      return none
+    }
+
+    stood_still = standing(spots[i - 1], spots[i]).filter(id => id != student)
+    stirs_anyone = not Set.of(standing(start.spots, end.spots)).has_all(Set.of(stood_still))
+    if stirs_anyone { cost + stirring_cost } else { cost }
+  })
+
+  require_complete(draft, picks)
+  List.filled_by(picks.size, i => stages[i][picks[i]].repair)
+}
+
+// Returns those who don't move between two formations.
+fn standing(starts: [Spot], ends: [Spot]) -> List<Student> {
+  started = Set.of(starts)
+  ends.filter(spot => started.has(spot)).map(spot => spot.student)
+}
+
+// ## Helpers
+
+// The picks go as far as any can, so no choice gets through the next formation.
+fn require_complete(draft: Drill, picks: [Size]) {
+  if draft.formations.get(picks.size) is some(formation) {
+    fail changes.refusal(formation.name, :no_workable_choice)
+  }
+}
+
+fn by_name<T: Copy>(draft: Drill, choices: [T]) -> Map<Name, T> {
+  Map.of_pairs(List.filled_by(choices.size, i => (draft.formations[i].name, choices[i])))
+}
