@@ -5,9 +5,9 @@ import server/db { Tx }
 import server/http { Staff }
 import server/row_ids
 import server/verbs { Verbs }
-import ./changes { Addition, Repair, Substitution }
+import ./changes { Placement, Repair, Substitution }
 import ./drill { Name }
-import ./planning { AskedRemoval }
+import ./planning { AskedAddition, AskedRemoval }
 import ./reserves
 import ./revisions { Saved }
 
@@ -46,8 +46,15 @@ fn substitute(staff: Staff<Text>, edit tx: Tx, id: Int, order: Order<Substitutio
   }).0
 }
 
-fn add(staff: Staff<Text>, edit tx: Tx, id: Int, order: Order<Addition>) -> Saved {
-  revisions.revise(edit tx, staff, id, order.based_on, :addition, draft => {
-    changes.add(edit draft, order.change.value)
-  }).0
+fn add(
+  staff: Staff<Text>,
+  edit tx: Tx,
+  id: Int,
+  order: Order<AskedAddition>,
+) -> Planned<Placement> {
+  (saved, chosen) = revisions.revise(edit tx, staff, id, order.based_on, :addition, draft => {
+    planning.add(edit draft, order.change.value)
+  })
+
+  Planned { saved: format.Flat(saved), chosen }
 }

@@ -137,8 +137,7 @@ pub fn add(edit draft: Drill, addition: Addition) {
   }
 
   student = addition.student
-  if draft.marchers.has(student) { fail refusal(none, :already_marching(Who { student })) }
-  if draft.marchers.size == drill.max_marchers { fail refusal(none, :band_is_full) }
+  require_newcomer(draft, student)
   require_formations(draft, addition.except.keys())
 
   draft.formations = draft.formations.map(formation => {
@@ -148,7 +147,7 @@ pub fn add(edit draft: Drill, addition: Addition) {
   draft.marchers.push(student)
 }
 
-fn formation_with(formation: Formation, student: Student, placement: Placement) -> Formation {
+pub fn formation_with(formation: Formation, student: Student, placement: Placement) -> Formation {
   claim if succeeds {
     keeps_shape(formation, result) and is_with(formation, result, student)
   }
@@ -240,6 +239,11 @@ fn hand_over(line: Line, student: Student, successor: Student?) -> Line {
 
 pub fn require_marcher(draft: Drill, student: Student) {
   if not draft.marchers.has(student) { fail refusal(none, :not_marching(Who { student })) }
+}
+
+pub fn require_newcomer(draft: Drill, student: Student) {
+  if draft.marchers.has(student) { fail refusal(none, :already_marching(Who { student })) }
+  if draft.marchers.size == drill.max_marchers { fail refusal(none, :band_is_full) }
 }
 
 pub fn require_formations(draft: Drill, names: [Name]) {

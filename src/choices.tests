@@ -140,3 +140,58 @@ test "a retry gets the choices that were made" {
     expect first.status() == 200 and arranger.post("/shows/1/removals", body).body == first.body
   })
 }
+
+// Ann, Bo and Cy stand between two gaps in A. `last` is the line of B, which is 4 counts away.
+fn with_gaps(last: Line, scene: fn()) {
+  with_show([formation("A", 0, [rank(0, 8, [0, 2, 3, 4, 0])]), formation("B", 4, [last])], scene)
+}
+
+fn add_di_near(named: Student, except: Str = `{}`) -> Reply {
+  place = "\"place\":\{\"gap_near\":{named}\},\"except\":{except}"
+  admin().post("/shows/1/additions", "\{\"based_on\":1,\"student\":5,{place}\}")
+}
+
+test "gap_near takes the nearest gaps, or in a tie the first" {
+  (named, x) = each<(Student, Coordinate)>((4, 8), (3, 0))
+  with_gaps(rank(4, 8, [0, 2, 3, 4, 0]), () => {
+    expect add_di_near(named).json_at("chosen")
+      == `{"A":{"gap_at":{"x":X,"y":0.00}},"B":{"gap_at":{"x":X,"y":4.00}}}`.replace("X", "{x}")
+    expect spots_of(5) == [at(x, 0), at(x, 4)]
+  })
+}
+
+test "gap_near passes over a nearer gap from which the next can't be reached" {
+  with_gaps(rank(4, 6, [0, 2, 3, 4]), () => {
+    expect_only(add_di_near(4, `{"A":{"gap_at":{"x":8,"y":0}}}`), "B", "no_workable_choice")
+    expect add_di_near(4).status() == 200 and spots_of(5) == [at(0, 0), at(0, 4)]
+  })
+}
+
+test "gap_near names a marcher, and needs a gap" {
+  with_gaps(Line { ..rank(4, 6, [2, 3, 4]), from: at(2, 4) }, () => {
+    for named in [6, 5] {
+      refused = add_di_near(named)
+      expect_only(refused, "A", "not_marching")
+      expect refused.int_at("problems.0.fault.student") == named
+    }
+
+    expect_only(add_di_near(4), "B", "no_such_gap")
+    expect_only(add_di_near(4, `{"A":"only_gap"}`), "A", "several_gaps")
+    expect_only(add_di_near(4, `{"C":{"gap_near":2}}`), "C", "no_such_formation")
+    again = `{"based_on":1,"student":2,"place":{"gap_near":3}}`
+    expect admin().post("/shows/1/additions", again).text_at("problems.0.fault.problem")
+      == "already_marching"
+  })
+}
+
+test "`chosen` has just the places that were left to the service" {
+  with_gaps(rank(4, 8, [0, 2, 3, 4, 0]), () => {
+    if each(true, false) {
+      expect add_di_near(4, `{"A":{"gap_at":{"x":0,"y":0}}}`).json_at("chosen")
+        == `{"B":{"gap_at":{"x":0.00,"y":4.00}}}`
+    } else {
+      expect add_di_near(6, `{"A":{"after":4},"B":{"after":4}}`).body
+        == `{"show":1,"revision":2,"revised_sheets":[2,3,4,5]}`
+    }
+  })
+}

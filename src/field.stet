@@ -105,6 +105,13 @@ pub fn is_closer(a: Point, b: Point, limit: Steps) -> Bool {
   across * across + along * along < limit.units * limit.units
 }
 
+pub fn is_farther(a: Point, b: Point, limit: Steps) -> Bool {
+  claim result == (squared_distance(a, b) > limit.units * limit.units)
+
+  (across, along) = (a.x.units - b.x.units, a.y.units - b.y.units)
+  across * across + along * along > limit.units * limit.units
+}
+
 // Pythagoras, in hundredths of a step.
 pub spec fn squared_distance(a: Point, b: Point) -> Int {
   (a.x.units - b.x.units) * (a.x.units - b.x.units)

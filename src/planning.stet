@@ -1,9 +1,10 @@
 // Chooses the repairs and places that staff leave to the service. The change is then made just as
 // if they had given those outright, and its draft goes through `rules.approve` like any other.
 import json { Json }
-import ./changes { Removal, Repair }
+import ./changes { Addition, Placement, Removal, Repair }
 import ./drill { Drill, Formation, Name, Spot, Student }
-import ./rules
+import ./field { Point }
+import ./rules { Who }
 import ./search
 
 // ## Removing a marcher
@@ -95,6 +96,118 @@ fn best_repairs(draft: Drill, student: Student, options: [List<Repair>]) -> List
 fn standing(starts: [Spot], ends: [Spot]) -> List<Student> {
   started = Set.of(starts)
   ends.filter(spot => started.has(spot)).map(spot => spot.student)
+}
+
+// ## Adding a marcher
+
+pub type AskedPlace =
+  | before(Student)
+  | after(Student)
+  | gap_at(Point)
+  | only_gap
+  | gap_near(Student)
+
+pub AskedPlace is Json
+
+pub data AskedAddition is Json {
+  student: Student,
+  place: AskedPlace,
+  except: Map<Name, AskedPlace> = Map(),
+}
+
+// Returns the places that were chosen, or none if they were all given outright.
+pub fn add(edit draft: Drill, asked: AskedAddition) -> Map<Name, Placement>? {
+  changes.require_newcomer(draft, asked.student)
+  changes.require_formations(draft, asked.except.keys())
+
+  wishes = draft.formations.map(formation => asked.in_formation(formation.name))
+  outright = wishes.filter_map(wish => wish.outright())
+  has_choice = outright.size < wishes.size
+  places = if has_choice { best_places(draft, asked.student, wishes) } else { outright }
+
+  var except = by_name(draft, places)
+  changes.add(edit draft, Addition { student: asked.student, place: :only_gap, except })
+  except.retain((name, _) => asked.in_formation(name) is :gap_near(_))
+  if has_choice { except } else { none }
+}
+
+fn AskedAddition.in_formation(self, name: Name) -> AskedPlace { @except.get(name) else @place }
+
+fn AskedPlace.outright(self) -> Placement? {
+  match self {
+    :before(neighbor) => :before(neighbor)
+    :after(neighbor) => :after(neighbor)
+    :gap_at(point) => :gap_at(point)
+    :only_gap => :only_gap
+    :gap_near(_) => none
+  }
+}
+
+// Where the newcomer can stand in one formation without breaking its own rules. The other marchers
+// have the same `spots` whichever is picked.
+data Openings { spots: List<Spot>, options: List<Opening> }
+
+// `cost` is in hundredths of a step.
+data Opening { at: Point, cost: Int }
+
+// Returns a place for each formation.
+fn best_places(draft: Drill, student: Student, wishes: [AskedPlace]) -> List<Placement> {
+  var stages = List.filled_by(wishes.size, i => match wishes[i] {
+    :gap_near(named) => gaps_near(draft, draft.formations[i], named)
+    else => place_given(
+      draft,
+      draft.formations[i],
+      student,
+      wishes[i].outright() else panic("it's given"),
+    )
+  })
+
+  // No gap can make up for a move that a respaced line makes too long.
+  for i in 1..stages.size {
+    counts = draft.formations[i].counts
+    if not rules.long_moves(stages[i - 1].spots, stages[i].spots, counts, draft.max_stride)
+        .is_empty() {
+      stages[i].options.clear()
+    }
+  }
+
+  picks = search.best_picks(stages.map(stage => stage.options.size), (i, from, to) => {
+    end = stages[i].options[to]
+    counts = draft.formations[i].counts
+    if i == 0 or rules.can_reach(stages[i - 1].options[from].at, end.at, counts, draft.max_stride) {
+      end.cost
+    } else {
+      none
+    }
+  })
+
+  require_complete(draft, picks)
+  List.filled_by(picks.size, i => wishes[i].outright() else :gap_at(stages[i].options[picks[i]].at))
+}
+
+// Of several gaps on one point, the first wins the tie, and is also the one that `gap_at` fills.
+fn gaps_near(draft: Drill, formation: Formation, named: Student) -> Openings {
+  spots = formation.spots()
+  target = spots.first_where(spot => spot.student == named)
+    else fail changes.refusal(formation.name, :not_marching(Who { student: named }))
+  gaps = formation.lines.flat_map(line => line.gaps())
+  if gaps.is_empty() { fail changes.refusal(formation.name, :no_such_gap) }
+
+  options = gaps
+    .filter(at => rules.is_free(at, spots, draft.min_spacing))
+    .map(at => Opening { at, cost: field.distance(at, target.at).units })
+  Openings { spots, options }
+}
+
+fn place_given(draft: Drill, formation: Formation, student: Student, place: Placement) -> Openings {
+  after = changes.formation_with(formation, student, place)
+  spots = after.spots()
+  if not rules.formation_faults(after, draft.marchers + [student], draft.min_spacing).is_empty() {
+    return Openings { spots, options: [] }
+  }
+
+  own = spots.first_where(spot => spot.student == student) else panic("the newcomer was placed")
+  Openings { options: [Opening { at: own.at, cost: 0 }], spots }
 }
 
 // ## Helpers

@@ -245,3 +245,82 @@ test "more formations respaced beats an earlier one, which only wins a tie" {
   var draft = rules.approve(first_of(show, count)).drill
   expect remove(edit draft, AskedRemoval { student: 2, repair: :auto })?.values() == expected
 }
+
+// ## Additions
+
+fn compare_addition(seed: u64) -> Verdict {
+  var rng = random.new(seed)
+  show = draw_show(edit rng)
+  var asked = List<AskedPlace>(), options = List<List<Placement>>(), left_open = List<Name>()
+  for each_one in show.formations {
+    gaps = each_one.lines.flat_map(line => line.gaps())
+    marcher = 1 + rng.below(5)
+    point = (rng.choice(gaps) else at(9, 9))
+    (wish, places): (AskedPlace, List<Placement>) = match rng.below(12) {
+      0 => (:before(marcher), [:before(marcher)])
+      1 => (:after(marcher), [:after(marcher)])
+      2 => (:gap_at(point), [:gap_at(point)])
+      3 => (:only_gap, [:only_gap])
+      // With no gap, `only_gap` gets the refusal that `gap_near` should.
+      else => (
+        :gap_near(marcher),
+        if gaps.is_empty() { [:only_gap] } else { gaps.map(gap => Placement.gap_at(gap)) },
+      )
+    }
+
+    asked.push(wish)
+    options.push(places)
+    if wish is :gap_near(_) { left_open.push(each_one.name) }
+  }
+
+  compare(
+    show,
+    options,
+    left_open,
+    (before, places) => {
+      var draft = copy before
+      changes.add(edit draft, Addition {
+        student: 9,
+        place: :only_gap,
+        except: named(show, places),
+      })
+
+      draft
+    },
+    (after, _) => (total_distance(after, asked), 0),
+    draft => add(edit draft, AskedAddition {
+      student: 9,
+      place: :only_gap,
+      except: named(show, asked),
+    }),
+  )
+}
+
+fn total_distance(after: Drill, asked: [AskedPlace]) -> Int {
+  var total = 0
+  for i, each_one in after.formations {
+    :gap_near(marcher) = asked[i] else continue
+    total += field.distance(spot_of(each_one, 9), spot_of(each_one, marcher)).units
+  }
+
+  total
+}
+
+test "gap_near takes the best gaps that work, in any drawn show" (seed: u64) {
+  _ = compare_addition(seed)
+}
+
+test "gap_near takes the best gaps that work, in shows that get every kind of answer" {
+  verdicts = List.filled_by(3000, seed => compare_addition(u64(seed)))
+  expect Verdict.all.all(kind => verdicts.count(verdict => verdict == kind) >= 50)
+}
+
+// The gaps at y = 0.25 and 0.5 are 20.0016 and 20.0062 steps from the marcher, so both count as
+// 20.01.
+test "distances are rounded up before they're compared" {
+  (first, second, wins) = each((at(20, 0.5), at(20, 0.25), 0), (at(20, 0.25), at(20, 0), 1))
+  lines = [samples.rank(0, 0, [1]), Line { from: first, to: second, places: [none, none] }]
+  var draft = Drill { max_stride: 1, marchers: [1], formations: [formation("A", 0, lines)] }
+  expect add(edit draft, AskedAddition { student: 9, place: :gap_near(1) })?.values()
+    == [Placement.gap_at([first, second][wins])]
+}

@@ -278,6 +278,26 @@ fn long_move(
   if steps > allowed { :too_far(Move { student, from, to, steps, allowed }) } else { none }
 }
 
+// Says whether one more marcher can stand at `point`, among those who have `spots`.
+pub fn is_free(point: Point, spots: [Spot], min_spacing: Spacing?) -> Bool {
+  claim result == every spot in spots {
+    spot.at != point
+      and if min_spacing is some(spacing) {
+        field.squared_distance(spot.at, point) >= spacing.units * spacing.units
+      }
+  }
+
+  // Only a point itself is closer than a hundredth of a step.
+  spots.all(spot => not field.is_closer(spot.at, point, min_spacing else 0.01))
+}
+
+// This is for trying millions of moves, so it takes no square root.
+pub fn can_reach(from: Point, to: Point, counts: Counts, max_stride: Stride) -> Bool {
+  claim result == is_in_reach(from, to, counts, max_stride)
+
+  not field.is_farther(from, to, max_stride * counts)
+}
+
 // Returns each item that's the same as an earlier one.
 fn repeats<T: Key + Copy>(items: [T]) -> List<T> {
   claim result.is_empty() == items.all_distinct(item => item)
