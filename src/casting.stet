@@ -21,7 +21,7 @@ pub fn add_routes(edit router: http.Router<Text>) {
 }
 
 // A change, and the revision that its author was looking at.
-data Order<T> { based_on: Int, change: format.Flat<T> }
+data Order<T> { based_on: Int, preview: Bool = false, change: format.Flat<T> }
 Order<T: Json> is Json
 
 // `chosen` is left out if nothing was left to the service.
@@ -32,16 +32,22 @@ Planned<T: Json> is Json
 Planned<T: Json> is row_ids.Searchable { skip chosen }
 
 fn remove(staff: Staff<Text>, edit tx: Tx, id: Int, order: Order<AskedRemoval>) -> Planned<Repair> {
-  (saved, chosen) = revisions.revise(edit tx, staff, id, order.based_on, :removal, draft => {
-    planning.remove(edit draft, order.change.value)
-  })
+  (saved, chosen) = revisions.revise(
+    edit tx,
+    staff,
+    id,
+    order.based_on,
+    order.preview,
+    :removal,
+    draft => { planning.remove(edit draft, order.change.value) },
+  )
 
   Planned { saved: format.Flat(saved), chosen }
 }
 
 fn substitute(staff: Staff<Text>, edit tx: Tx, id: Int, order: Order<Substitution>) -> Saved {
   in_reserve = reserves.of_show(edit tx, staff, id)
-  revisions.revise(edit tx, staff, id, order.based_on, :substitution, draft => {
+  revisions.revise(edit tx, staff, id, order.based_on, order.preview, :substitution, draft => {
     changes.substitute(edit draft, order.change.value, in_reserve)
   }).0
 }
@@ -52,9 +58,15 @@ fn add(
   id: Int,
   order: Order<AskedAddition>,
 ) -> Planned<Placement> {
-  (saved, chosen) = revisions.revise(edit tx, staff, id, order.based_on, :addition, draft => {
-    planning.add(edit draft, order.change.value)
-  })
+  (saved, chosen) = revisions.revise(
+    edit tx,
+    staff,
+    id,
+    order.based_on,
+    order.preview,
+    :addition,
+    draft => { planning.add(edit draft, order.change.value) },
+  )
 
   Planned { saved: format.Flat(saved), chosen }
 }

@@ -6,11 +6,13 @@ import sql { Row }
 import server/db { Page, Tx }
 import server/http { Staff }
 import server/row
+import server/row_ids
 import ./access
 import ./accounts
 import ./drill { Drill, Name, Student }
 import ./refusals
 import ./rules { Refusal, Sound }
+import ./sheet { Moved }
 import ./sheets
 
 // `revision` is the number of the latest one.
@@ -23,7 +25,18 @@ pub Kind is Row
 pub data Revision is Json, Row { number: Int, kind: Kind, made_by: Int, made_at: Moment }
 
 // `revised_sheets` lists the students who have something new to learn, or who no longer march.
-pub data Saved is Json { show: Int, revision: Int, revised_sheets: List<Student> }
+// The last three fields are only in the reply to a preview.
+pub data Saved is Json {
+  show: Int,
+  revision: Int,
+  revised_sheets: List<Student>,
+  preview: Bool? = none,
+  drill: Drill? = none,
+  moved: List<Moved>? = none,
+}
+
+// A preview's reply is never kept for a repeat, since it's rolled back with its idempotency key.
+pub Saved is row_ids.Searchable { skip drill }
 
 pub fn find_show(edit tx: Tx, staff: Staff<Text>, id: Int) -> Show {
   error.found(tx.find<Show>(access.shows(staff), id))
@@ -59,11 +72,15 @@ pub fn create(edit tx: Tx, staff: Staff<Text>, title: Name, take draft: Drill) -
 
 // Saves what `change` makes of the latest drill, if that's still revision `based_on`. It also
 // returns what `change` does.
+//
+// A preview is saved too, and then rolled back, so that it meets every refusal that the real
+// request would, even the database's.
 pub fn revise<R>(
   edit tx: Tx,
   staff: Staff<Text>,
   show_id: Int,
   based_on: Int,
+  is_preview: Bool,
   kind: Kind,
   change: pure fn(edit Drill) -> R fails Refusal,
 ) -> (Saved, R) {
@@ -75,15 +92,28 @@ pub fn revise<R>(
   }
 
   claim if succeeds {
-    last save(_, _, _, _, _) returned saved and saved == result.0
+    last save(_, _, _, _, _) returned made
+      and made.show == result.0.show
+      and made.revision == result.0.revision
+      and made.revised_sheets == result.0.revised_sheets
   }
 
+  claim if succeeds and not is_preview {
+    last save(_, _, _, _, _) returned made and made == result.0
+  }
+
+  // A preview's transaction is bound to be rolled back before it saves, and no other's is.
+  claim before save(_, _, _, _, _) { not is_preview or Tx.rollback called }
+  claim if not is_preview { Tx.rollback never called }
+
+  if is_preview { tx.rollback() }
   show = lock_show(edit tx, staff, show_id)
   if show.revision != based_on {
     fail error.conflict("the show is at revision {show.revision}", code: "stale_revision")
   }
 
   var draft = load(edit tx, staff, show.id, show.revision)
+  previewed: Drill? = if is_preview { draft } else { none }
   (outcome, sound) = {
     made = change(edit draft)
     (made, rules.approve(draft))
@@ -91,7 +121,10 @@ pub fn revise<R>(
     fail refusals.to_error(refusal)
   }
 
-  (save(edit tx, staff, show, kind, sound), outcome)
+  saved = save(edit tx, staff, show, kind, sound)
+  latest = previewed else return (saved, outcome)
+  moved = sheet.moved(latest, sound.drill)
+  (Saved { ..saved, preview: true, drill: sound.drill, moved }, outcome)
 }
 
 fn save(edit tx: Tx, staff: Staff<Text>, show: Show, kind: Kind, sound: Sound) -> Saved {

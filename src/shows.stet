@@ -82,15 +82,10 @@ fn add_show(staff: Staff<Text>, edit tx: Tx, new: NewShow) -> Created<Saved> {
   Created(revisions.create(edit tx, staff, new.title, new.drill))
 }
 
-data Redrawing is Json { based_on: Int, drill: Upload }
+data Redrawing is Json { based_on: Int, preview: Bool = false, drill: Upload }
 
-fn redraw(staff: Staff<Text>, edit tx: Tx, id: Int, redrawing: Redrawing) -> Saved {
-  revisions.revise(
-    edit tx,
-    staff,
-    id,
-    redrawing.based_on,
-    :drawn,
-    draft => draft = redrawing.drill,
-  ).0
+fn redraw(staff: Staff<Text>, edit tx: Tx, id: Int, order: Redrawing) -> Saved {
+  revisions.revise(edit tx, staff, id, order.based_on, order.preview, :drawn, draft => {
+    draft = order.drill
+  }).0
 }
