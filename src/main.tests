@@ -418,6 +418,14 @@ fn set_up_student(name: Str) -> Customer {
   expect admin().post("{show}/removals", removal.finish()).status() == 200
   addition = json.object().put("based_on", 2).put("student", partner).put("place", "only_gap")
   expect admin().post("{show}/additions", addition.finish()).status() == 200
+  again = json.object().put("based_on", 3).put("student", partner).put("repair", "respace")
+  except = json.object().put(duet.name, "auto")
+  expect admin().post("{show}/removals", again.object("except", except).finish()).status() == 200
+  nearby = json.object()
+    .put("based_on", 4)
+    .put("student", partner)
+    .object("place", json.object().put("gap_near", id))
+  expect admin().post("{show}/additions", nearby.finish()).status() == 200
   expect student.get("{show}/sheets/{id}").status() == 200
   expect student.put("{show}/sheets/{id}/seen", `{"revision":1}`).status() == 204
 

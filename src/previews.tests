@@ -18,7 +18,7 @@ with Keys, KeyChecks =
 const remove_bo: Str = `{"based_on":1,"student":3,"repair":"auto"}`
 const ed_for_bo: Str = `{"based_on":1,"student":3,"reserve":6}`
 
-fn as_preview(body: Str, value: Str = "true") -> Text { "\{\"preview\":{value},{body[1..]}" }
+pub fn as_preview(body: Str, value: Str = "true") -> Text { "\{\"preview\":{value},{body[1..]}" }
 
 fn send(client: TestClient, route: Str, body: Str) -> Reply {
   if route == "drill" {

@@ -7,8 +7,10 @@ import ./changes { Addition, Placement, Removal, Repair, Substitution }
 import ./drill { Drill, Student }
 import ./field
 import ./main { add_band, add_show, admin, admin_token, parade, record, signed_in, with_server }
+import ./planning { AskedAddition, AskedRemoval }
+import ./previews { as_preview, stored_rows }
 import ./rules
-import ./sheet { Change, Marked, Position, Sheet }
+import ./sheet { Change, Marked, Moved, Position, Sheet }
 
 with scenarios
 
@@ -22,6 +24,8 @@ type Action =
   | remove(student: Id, repair: Repair, in_first: Repair)
   | substitute(student: Id, reserve: Id)
   | add(student: Id, after: Id?)
+  | remove_auto(Id)
+  | add_near(student: Id, near: Id)
   | redraw(Edit)
   | reserve(Id)
   | release(Id)
@@ -151,7 +155,40 @@ fn Show.expect_nothing_missed(self, student: Student, page: Sheet) {
 
 // Posts a change to the latest revision.
 fn Show.post(self, route: Str, change: Str) -> Reply {
-  admin().post("/shows/{@id}/{route}", "\{\"based_on\":{@drills.size},{change[1..]}")
+  @previewed(
+    "\{\"based_on\":{@drills.size},{change[1..]}",
+    body => admin().post("/shows/{@id}/{route}", body),
+  )
+}
+
+// Sends a change as a preview, and then for real. The preview has to change nothing, and to tell
+// just what the real request goes on to do.
+fn Show.previewed(self, body: Str, send: fn(Str) -> Reply) -> Reply {
+  before = stored_rows()
+  preview = send(as_preview(body))
+  expect stored_rows() == before
+
+  reply = send(body)
+  expect preview.status() == reply.status()
+  if reply.status() != 200 {
+    expect preview.body == reply.body
+    return reply
+  }
+
+  served = admin().get("/shows/{@id}").json_at("drill")
+  after = Show { ..self, drills: @drills + [json.decode<Drill>(served)] }
+  added = ",\"preview\":true,\"drill\":{served},\"moved\":{json.encode(after.moved())}"
+  expect preview.body.contains(added) and preview.body.replace(added, "") == reply.body
+  reply
+}
+
+// Returns those whose sheets the latest revision marks with a new or different spot.
+fn Show.moved(self) -> List<Moved> {
+  [2, 3, 4, 5, 6, 7].filter_map(student => {
+    page = try @sheet(student, @drills.size - 1)
+    formations = page.positions.count(row => row.changes.has(:new) or row.changes.has(:at))
+    if formations == 0 { none } else { Moved { student, formations } }
+  })
 }
 
 // The reply has to be a refusal unless `change` makes a drill that keeps the rules. model.tests
@@ -204,10 +241,21 @@ fn Show.act(edit self, action: Action, students: Map<Student, TestClient>) {
       addition = Addition { student, place }
       @follow(@post("additions", json.encode(addition)), draft => changes.add(edit draft, addition))
     }
+    :remove_auto(student) => {
+      asked = AskedRemoval { student, repair: :auto }
+      reply = @post("removals", json.encode(asked))
+      expect (reply.status() == 200) == @latest().marchers.has(student)
+      @follow(reply, draft => _ = planning.remove(edit draft, asked))
+    }
+    :add_near(student, near) => {
+      asked = AskedAddition { student, place: :gap_near(near) }
+      @follow(@post("additions", json.encode(asked)), draft => _ = planning.add(edit draft, asked))
+    }
     :redraw(change) => {
       redrawn = @edited(change)
       body = json.object().put("based_on", @drills.size).put("drill", redrawn).finish()
-      @follow(admin().put("/shows/{@id}/drill", body), draft => draft = redrawn)
+      reply = @previewed(body, sent => admin().put("/shows/{@id}/drill", sent))
+      @follow(reply, draft => draft = redrawn)
     }
     :reserve(student) => {
       is_marching = @latest().marchers.has(student)
@@ -317,6 +365,21 @@ test "sheets and reserves follow from the revisions, through a whole season" {
       ] + season.map(action => (action, false))
     )
     expect shows.map(show => show.drills.size) == [13, 2]
+  })
+}
+
+test "sheets and reserves follow from the revisions, when the service chooses" {
+  season: List<Action> = [
+    :reserve(6),
+    :remove(2, :leave_gap, :leave_gap),
+    :remove(5, :leave_gap, :leave_gap),
+    :add_near(6, 4),
+    :remove_auto(3),
+    :remove_auto(4),
+    :add_near(2, 6),
+  ]
+  with_server(() => {
+    expect compare(season.map(action => (action, false)))[0].drills.size == 7
   })
 }
 
