@@ -47,4 +47,5 @@ None.
 - A student who has a sheet may see the show's latest revision number, so they can tell that it has changed, but not for whom. Their printed sheet names those they follow, and an id after a name tells them that some other student has it.
 - An addition that would take a formation past 2,000 places is refused (`too_many_places`). The newcomer can fill one of its gaps instead.
 - Changes to different shows can conflict in the database, and are then tried again. If many very large ones are made at once, some get 503 and change nothing.
+- A copy of the server that freezes during a change holds up other changes to that show for up to 30 s.
 - All staff share all shows: one server is for one band. Accounts, shows and revisions are never deleted.

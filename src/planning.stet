@@ -72,12 +72,12 @@ fn best_repairs(draft: Drill, student: Student, options: [List<Repair>]) -> List
   }))
 
   spots = draft.formations.map(formation => formation.spots())
-  picks = search.best_picks(stages.map(stage => stage.size), (i, from, to) => {
-    end = stages[i][to]
-    cost = if end.repair is :leave_gap { gap_cost } else { 0 }
-    if i == 0 { return cost }
-
-    start = stages[i - 1][from]
+  costs = stages.map(
+    stage => stage.map(option => Size(if option.repair is :leave_gap { gap_cost } else { 0 }))
+  )
+  picks = search.best_picks(costs, (i, from, to) => {
+    if i == 0 { return 0 }
+    (start, end) = (stages[i - 1][from], stages[i][to])
     counts = draft.formations[i].counts
     if not rules.long_moves(start.spots, end.spots, counts, draft.max_stride).is_empty() {
       return none
@@ -85,7 +85,7 @@ fn best_repairs(draft: Drill, student: Student, options: [List<Repair>]) -> List
 
     stood_still = standing(spots[i - 1], spots[i]).filter(id => id != student)
     stirs_anyone = not Set.of(standing(start.spots, end.spots)).has_all(Set.of(stood_still))
-    if stirs_anyone { cost + stirring_cost } else { cost }
+    if stirs_anyone { stirring_cost } else { 0 }
   })
 
   require_complete(draft, picks)
@@ -148,7 +148,7 @@ fn AskedPlace.outright(self) -> Placement? {
 data Openings { spots: List<Spot>, options: List<Opening> }
 
 // `cost` is in hundredths of a step.
-data Opening { at: Point, cost: Int }
+data Opening { at: Point, cost: Size }
 
 // Returns a place for each formation.
 fn best_places(draft: Drill, student: Student, wishes: [AskedPlace]) -> List<Placement> {
@@ -171,14 +171,11 @@ fn best_places(draft: Drill, student: Student, wishes: [AskedPlace]) -> List<Pla
     }
   }
 
-  picks = search.best_picks(stages.map(stage => stage.options.size), (i, from, to) => {
-    end = stages[i].options[to]
-    counts = draft.formations[i].counts
-    if i == 0 or rules.can_reach(stages[i - 1].options[from].at, end.at, counts, draft.max_stride) {
-      end.cost
-    } else {
-      none
-    }
+  costs = stages.map(stage => stage.options.map(option => option.cost))
+  picks = search.best_picks(costs, (i, from, to) => {
+    if i == 0 { return 0 }
+    (start, end) = (stages[i - 1].options[from].at, stages[i].options[to].at)
+    if rules.can_reach(start, end, draft.formations[i].counts, draft.max_stride) { 0 } else { none }
   })
 
   require_complete(draft, picks)

@@ -1,41 +1,44 @@
 // Compares the search with trying every series of picks.
 
-type Options = Size where it <= 3
+type Small = Size where it <= 3
+type Options = List<Small> where it.size <= 3
 type Stages = List<Options> where it.size <= 4
 
-// With so few prices, there are many ties. A 3 stands for an option that can't follow.
-type Prices = [[[Options; 3]; 3]; 4]
+// With so few amounts, there are many ties. A 3 stands for an option that can't follow.
+type Tolls = [[[Small; 3]; 3]; 4]
 
-fn price_in(prices: Prices, stage: Size, from: Size, to: Size) -> Int? {
-  if prices[stage][from][to] == 3 { none } else { prices[stage][from][to] }
+fn toll_in(tolls: Tolls, stage: Size, from: Size, to: Size) -> Size? {
+  if tolls[stage][from][to] == 3 { none } else { tolls[stage][from][to] }
 }
 
 test "the search finds the longest, then cheapest, then earliest picks" (
-  sizes: Stages,
-  prices: Prices,
+  stages: Stages,
+  tolls: Tolls,
 ) {
   var paths: List<Path> = [Path { picks: [], cost: 0 }]
-  for stage, size in sizes {
+  for stage, options in stages {
     for path in paths.filter(path => path.picks.size == stage) {
-      for to in 0..size {
-        cost = price_in(prices, stage, path.picks.last() else 0, to) else continue
-        paths.push(Path { picks: path.picks + [to], cost: path.cost + cost })
+      for to, own in options {
+        toll = toll_in(tolls, stage, path.picks.last() else 0, to) else continue
+        paths.push(Path { picks: path.picks + [to], cost: path.cost + own + toll })
       }
     }
   }
 
-  expect best_picks(
-    sizes.map(size => Size(size)),
-    (stage, from, to) => price_in(prices, stage, from, to),
-  ) == paths.min_by(path => (-path.picks.size, path.cost, path.picks[..]))?.picks
+  costs = stages.map(options => options.map(own => Size(own)))
+  expect best_picks(costs, (stage, from, to) => toll_in(tolls, stage, from, to))
+    == paths.min_by(path => (-path.picks.size, path.cost, path.picks[..]))?.picks
 }
 
 test "a cheap option is passed over if it leads nowhere" {
-  expect best_picks([2, 1], (stage, from, to) => if stage == 1 and from == 0 { none } else { to })
-    == [1, 0]
+  expect best_picks([[0, 1], [0]], (stage, from, _) => if stage == 1 and from == 0 {
+    none
+  } else {
+    0
+  }) == [1, 0]
 }
 
 test "the picks stop short of a stage that has no options" {
-  expect best_picks([2, 0, 2], (_, _, _) => 0) == [0]
-  expect best_picks([0, 2], (_, _, _) => 0) == []
+  expect best_picks([[0, 0], [], [0, 0]], (_, _, _) => 0) == [0]
+  expect best_picks([[], [0, 0]], (_, _, _) => 0) == []
 }

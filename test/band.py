@@ -1,0 +1,95 @@
+"""What the scripts share: a client for the built program, and the largest drills."""
+import json
+import os
+import subprocess
+import time
+import urllib.error
+import urllib.request
+
+MARCHERS, FORMATIONS = 1000, 200
+TOKEN = "the-admin-token-for-this-script"
+
+
+def call(method, path, body=None, status=200, quiet=False):
+    data = None if body is None else json.dumps(body, separators=(",", ":")).encode()
+    text = send(method, path, data, status, quiet)
+    return json.loads(text) if text.startswith("{") else text
+
+
+def send(method, path, data=None, status=200, quiet=False):
+    headers = {"authorization": f"Bearer {TOKEN}", "content-type": "application/json"}
+    request = urllib.request.Request(os.environ["URL"] + path, data, headers, method=method)
+    started = time.monotonic()
+    try:
+        reply = urllib.request.urlopen(request, timeout=60)
+    except urllib.error.HTTPError as refused:
+        reply = refused
+    text = reply.read().decode()
+    assert reply.status == status, (method, path, reply.status, text[:500])
+    if not quiet:
+        print(f"{time.monotonic() - started:5.2f} s  {method} {path}, {len(data or '')} bytes")
+    return text
+
+
+def wait_until_up():
+    for _ in range(300):
+        try:
+            return call("GET", "/healthz", quiet=True)
+        except (OSError, AssertionError):
+            time.sleep(0.1)
+    raise SystemExit("the server didn't start")
+
+
+def drill(marchers, line_size):
+    """The lines step forward and back, and everyone follows the marcher before."""
+    def line(row, forward):
+        y = 2 * row - 1000 + forward
+        return {
+            "from": {"x": -line_size + 1, "y": y},
+            "to": {"x": line_size - 1, "y": y},
+            "places": marchers[row * line_size:(row + 1) * line_size],
+        }
+
+    formations = [{
+        "name": f"Set {number} ".ljust(100, "."),
+        "counts": 8,
+        "lines": [line(row, number % 2) for row in range(len(marchers) // line_size)],
+        "follows": [{"follower": b, "leader": a} for a, b in zip(marchers, marchers[1:])],
+    } for number in range(FORMATIONS)]
+    return {"max_stride": 1, "min_spacing": 2, "marchers": marchers, "formations": formations}
+
+
+def wide_name(number):
+    """Each character takes 12 bytes, as Python's JSON escapes it."""
+    return "🎺" * 99 + chr(0x1F400 + number)
+
+
+def widest_drill(band):
+    """Every marcher and every gap has a line, and the names and numbers are as long as can be."""
+    def solo(y, student):
+        return {"from": {"x": -1000, "y": y}, "to": {"x": -1000, "y": y}, "places": [student]}
+
+    lines = [solo(-1000 + row / 4, student) for row, student in enumerate(band + [None] * MARCHERS)]
+    ring = [{"follower": b, "leader": a} for a, b in zip(band, band[1:] + band[:1])]
+    return {"max_stride": 100, "min_spacing": 0.25, "marchers": band, "formations": [
+        {"name": wide_name(number), "counts": 10_000, "lines": lines, "follows": ring}
+        for number in range(FORMATIONS)
+    ]}
+
+
+def add_students(count):
+    return [
+        call("POST", "/accounts", {"name": f"Student {n}", "role": "student"}, 201, quiet=True)["id"]
+        for n in range(count)
+    ]
+
+
+def run(main):
+    server = subprocess.Popen([os.environ["PROGRAM"]], env=os.environ | {"ADMIN_TOKEN": TOKEN})
+    try:
+        wait_until_up()
+        main()
+        subprocess.run(["grep", "VmHWM", f"/proc/{server.pid}/status"])
+    finally:
+        server.terminate()
+        server.wait()
