@@ -71,31 +71,49 @@ fn best_repairs(draft: Drill, student: Student, options: [List<Repair>]) -> List
     Repaired { repair, spots: after.spots() }
   }))
 
-  spots = draft.formations.map(formation => formation.spots())
-  costs = stages.map(
-    stage => stage.map(option => Size(if option.repair is :leave_gap { gap_cost } else { 0 }))
-  )
-  picks = search.best_picks(costs, (i, from, to) => {
-    if i == 0 { return 0 }
-    (start, end) = (stages[i - 1][from], stages[i][to])
-    counts = draft.formations[i].counts
-    if not rules.long_moves(start.spots, end.spots, counts, draft.max_stride).is_empty() {
-      return none
-    }
-
-    stood_still = standing(spots[i - 1], spots[i]).filter(id => id != student)
-    stirs_anyone = not Set.of(standing(start.spots, end.spots)).has_all(Set.of(stood_still))
-    if stirs_anyone { stirring_cost } else { 0 }
+  costs = stages.map(stage => {
+    stage.map(option => Size(if option.repair is :leave_gap { gap_cost } else { 0 }))
   })
 
+  tolls = workable_moves(draft, student, stages)
+  picks =
+    search.best_picks(costs, (i, from, to) => if i == 0 { 0 } else { tolls.get((i, from, to)) })
   require_complete(draft, picks)
   List.filled_by(picks.size, i => stages[i][picks[i]].repair)
 }
 
+// Returns the toll of each move that's within everyone's stride. Its key is the index of the
+// formation that it leads to, and of the repairs at its two ends.
+fn workable_moves(
+  draft: Drill,
+  student: Student,
+  stages: [List<Repaired>],
+) -> Map<(Size, Size, Size), Size> {
+  var tolls = Map<(Size, Size, Size), Size>()
+  for i in 1..stages.size {
+    formation = draft.formations[i]
+    var stood_still = standing(draft.formations[i - 1].spots(), formation.spots())
+    _ = stood_still.swap_remove(student)
+    for from, start in stages[i - 1] {
+      for to, end in stages[i] {
+        if not rules.long_moves(start.spots, end.spots, formation.counts, draft.max_stride)
+            .is_empty() {
+          continue
+        }
+
+        stirs_nobody = standing(start.spots, end.spots).has_all(stood_still)
+        tolls[(i, from, to)] = if stirs_nobody { 0 } else { stirring_cost }
+      }
+    }
+  }
+
+  tolls
+}
+
 // Returns those who don't move between two formations.
-fn standing(starts: [Spot], ends: [Spot]) -> List<Student> {
+fn standing(starts: [Spot], ends: [Spot]) -> Set<Student> {
   started = Set.of(starts)
-  ends.filter(spot => started.has(spot)).map(spot => spot.student)
+  Set.of(ends.filter(spot => started.has(spot)).map(spot => spot.student))
 }
 
 // ## Adding a marcher
@@ -174,8 +192,10 @@ fn best_places(draft: Drill, student: Student, wishes: [AskedPlace]) -> List<Pla
   costs = stages.map(stage => stage.options.map(option => option.cost))
   picks = search.best_picks(costs, (i, from, to) => {
     if i == 0 { return 0 }
-    (start, end) = (stages[i - 1].options[from].at, stages[i].options[to].at)
-    if rules.can_reach(start, end, draft.formations[i].counts, draft.max_stride) { 0 } else { none }
+    start = try (try stages.get(i - 1)).options.get(from)
+    end = try (try stages.get(i)).options.get(to)
+    counts = (try draft.formations.get(i)).counts
+    if rules.can_reach(start.at, end.at, counts, draft.max_stride) { 0 } else { none }
   })
 
   require_complete(draft, picks)
