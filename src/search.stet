@@ -81,9 +81,6 @@ fn best_from(
       if leads.first_where(lead => lead.pick == other[0]) is some(rival)
           and toll(stage, from, other[0]) is some(paid)
           and best is some(lead) {
-        prove is_ahead(lead, rival, paid)
-        prove cost_of(costs, toll, stage + 1, other[0], onward[other[0]].picks)
-          == onward[other[0]].cost
         stays_ahead(costs, toll, stage, from, lead, path, rival, onward[other[0]], other)
       }
     }
@@ -104,6 +101,7 @@ fn best_lead(
 
   var best: Lead? = none
   for done, lead in leads {
+    // It's the best of those that have been tried.
     invariant is_best_lead(best, leads[..done], stage, from, toll)
 
     // A toll can only make the rest worse.
