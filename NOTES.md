@@ -36,6 +36,7 @@ None.
 - Where several gaps lie on the point that's asked for, a newcomer fills the first in the formation's list.
 - `auto` counts a move once, however many who stood still now have to travel in it. The leaver doesn't count.
 - `gap_near` measures to the named marcher's spot in that formation. Its `not_marching` names the first formation that it applies to, and comes before that formation's `no_such_gap`.
+- An account that isn't a student's is only noticed once a drill keeps the rules, so `no_workable_choice` comes before `not_a_student`.
 - If anything is left to the service, a rule that's broken in a formation that was given outright is `no_workable_choice` too, even `too_many_places`. If `except` overrides `auto` or `gap_near` in every formation, nothing is left to it.
 - A preview doesn't use up its `idempotency-key`. Each repeat is worked out afresh, and the real request can follow under the same key. Once a real request has used a key, a preview under it gets 409, as any different request does.
 - `moved` counts spots alone, against the latest revision. A change of counts, leader or order, or a dropped formation, revises a sheet but moves nobody.

@@ -1,6 +1,6 @@
 # Closing Holes in the Band
 
-An HTTP service on Postgres that removes or adds a performer across a whole marching show. It substitutes a reserve, leaves the gap or respaces the lines, repairs the notes on who follows whom, checks everyone's travel, and issues revised sheets with the changes marked.
+An HTTP service on Postgres that removes or adds a performer across a whole marching show. It substitutes a reserve, leaves the gap or respaces the lines, repairs the notes on who follows whom, checks everyone's travel, and issues revised sheets with the changes marked. It can choose the repairs itself, and show a change before it's saved.
 
 ## Running it
 
@@ -53,8 +53,8 @@ Each takes a bearer token. Staff may use them all.
 | `GET /shows/:id/revisions` | Who made each revision, and when |
 | `GET /shows/:id/reserves` | The reserves. `PUT` or `DELETE` on `/shows/:id/reserves/:student` changes them |
 | `POST /shows/:id/substitutions` | Gives a `student`'s spots and notes to a `reserve` |
-| `POST /shows/:id/removals` | Takes a `student` out. `repair` is `"leave_gap"` or `"respace"` |
-| `POST /shows/:id/additions` | Puts a `student` in. `place` is `"only_gap"` or `{"gap_at": {"x": 2, "y": 4}}`, or to respace a marcher's line, `{"before": 4}` or `{"after": 4}` |
+| `POST /shows/:id/removals` | Takes a `student` out. `repair` is `"leave_gap"`, `"respace"` or `"auto"` |
+| `POST /shows/:id/additions` | Puts a `student` in. `place` is `"only_gap"`, `{"gap_at": {"x": 2, "y": 4}}` or `{"gap_near": 4}`, or to respace a marcher's line, `{"before": 4}` or `{"after": 4}` |
 | `PUT /shows/:id/drill` | Replaces the `drill`, as to edit it or to go back to an earlier one |
 
 The last four take `based_on`, the revision that you were looking at, and get 409 if it isn't the latest. They reply with the new `revision`, and the students who have `revised_sheets`. In a removal or an addition, `except` gives some formations another `repair` or `place`, by name. A write can be retried under the same `idempotency-key` header.
@@ -63,6 +63,14 @@ A change that would break a rule gets 422, with up to 100 `problems` such as thi
 
     {"formation": "Ballad", "fault": {"problem": "too_far", "student": 4,
       "from": {"x": 4.00, "y": 0.00}, "to": {"x": 3.00, "y": 4.00}, "steps": 4.13, "allowed": 4.00}}
+
+**Letting the service choose.** With `auto` or `gap_near`, for a whole change or in `except`, the service looks at all the choices whose finished drill keeps every rule.
+- `auto` respaces or leaves the gap. It prefers the fewest moves in which someone who stood still now has to travel, then the most formations respaced, and then respacing in the earliest formation where two choices differ. It leaves the gap where fewer than two marchers are left in the line.
+- `{"gap_near": 4}` fills a gap. It prefers the least total distance to marcher 4, with each distance rounded up to a hundredth, and then the gap that's listed first in the earliest formation where two choices differ.
+
+The reply's `chosen` gives each formation that was left to the service, as `except` would take it. If no choice works, the one problem is `no_workable_choice`, in the first formation that no choice gets through.
+
+**Previews.** Add `"preview": true` to any of those four changes to see what it would do, with nothing saved. You get the real request's refusal, or else its reply with `"preview": true`, the `drill` as it would be served, and `moved`. That has an entry such as `{"student": 4, "formations": 2}` for each marcher who'd have a new or different spot, in order of id.
 
 Students may use these, and see only their own:
 
@@ -97,14 +105,18 @@ A show has up to 1,000 marchers and 200 formations, with coordinates from -1000 
 - A removal, a substitution or an addition makes a drill for the check above, unless it names the wrong student, or a formation, neighbor or gap that isn't there, says `only_gap` where there are several, would leave one marcher to hold a respaced line, or would pass 1,000 marchers.
 - If a drill passed that check, it still does after leaving gaps, or substituting someone who isn't marching. That a valid respacing or addition passes it is only tested.
 
+**Proved of choosing.** Given each formation's options, what they cost and which may follow which, the search gets through as many formations as any choice can. Of the choices that do, it takes the cheapest, and in a tie the one with the earlier option where they first differ. Working out those options and costs from a drill is only tested. Whatever is chosen goes through the check above.
+
 **Proved of sheets.**
 - Each marcher's positions are the drill's: one for each formation, in order, with its name, their spot, its counts, the distance from their last spot, and their leader.
 - Given everyone's latest sheets, a revision issues one to just those whose positions differ, and an empty one to whoever has left.
 - Given an earlier sheet and the current one, a mark names exactly the fields that differ, and if any do, `was` is the earlier position. A position is new exactly when its formation wasn't on the earlier sheet, and dropped exactly when it isn't on the current one.
 
-**Proved of saving.** A change is saved only after the call that locks the show has found it at revision `based_on`. A save succeeds only once sheets have been issued from the same drill.
+**Proved of saving.** A change is saved only after the call that locks the show has found it at revision `based_on`. A save succeeds only once sheets have been issued from the same drill. A preview's transaction is marked to be rolled back before it saves.
 
 **Where the proofs stop.** They cover calls that return, and not one that panics or runs out of memory. They can't see what a SQL statement does, or that a route passes on the right request and caller. So these are **only tested**:
+- That `auto` and `gap_near` take the best choice by the rules above, that what's given outright is passed on as it is, and which formation `no_workable_choice` names. src/planning.tests compares thousands of drawn shows with trying every choice, and checks that `auto` in every formation is never refused.
+- That a preview leaves nothing behind, even under crashes and races, and tells what the real request does. Each change in src/series.tests is previewed first, and `moved` is compared with the sheets' marks.
 - Storing and finding drills, sheets and reserves. src/series.tests sends drawn series of changes to two shows, and compares `revised_sheets`, the reserves, and each student's sheet since every revision with what follows from the drills.
 - Recording what a student has learned, and comparing their sheet with that revision. Those series make records too, and after each action, a student who relearns only what's marked has to end up with the latest drill.
 - That a change is saved whole or not at all, under crashes and lost connections, and when changes race or are retried.
@@ -112,4 +124,4 @@ A show has up to 1,000 marchers and 200 formations, with coordinates from -1000 
 - That a new token ends the last, and that a drill as it's served is small enough to upload.
 - The printed sheet and its namesakes' ids, a chart's gaps, and which problems a refusal lists.
 
-src/model.tests also compares series of changes with a plain model, and test/largest.py runs the largest show through the built program.
+src/model.tests also compares series of changes with a plain model, and the scripts in test/ run the largest shows through the built program. Choosing or previewing on one takes 1 to 6 s.
