@@ -1,7 +1,7 @@
 # Notes
 
 ## Open questions
-None.
+- **Should a student see who else is behind?** The ticket opens `GET /shows/:id/behind` to students. But an entry's `since` is that student's record, its `formations` comes from their sheet, and just being listed tells of both. Rule 7 keeps those from other students, and the ticket doesn't lift it. So a student's list has only their own entry, if any, and staff get everyone's. To show students the whole list, rule 7 needs an exception from the owner.
 
 ## Rules that must always hold
 1. Every active marcher has exactly one spot in each formation, and nobody else has one.
@@ -19,6 +19,8 @@ None.
 13. A preview changes no drill, sheet, reserve or record, and tells exactly what the same request would do if it were sent next without `preview`.
 14. Where a repair or a place is left to the service, it takes the best choice that works, and says `no_workable_choice` only when none does.
 15. Removing a marcher with `auto` in every formation is never refused.
+16. The list of who is behind has just the marchers whose sheets the caller can read and have something marked, and each entry agrees with that sheet.
+17. Asking for that list records nothing and changes nothing.
 
 ## Other rules
 - Lines are straight, so an arc is drawn as several.
@@ -43,6 +45,7 @@ None.
 - A substitute has to be one of the show's reserves, but any student can be added. A reserve who starts marching stops being one, and someone who leaves doesn't become one.
 - Sheets match formations by name, so one that's renamed shows as dropped and new.
 - A student who has left can still read their own sheet, on which every formation that they knew is dropped. Their record stays if they come back. A reserve has no sheet until they march, so nothing can be recorded for them.
+- A student who has left can still ask who is behind, since they have a sheet. Their list is empty.
 - Recording a revision for a sheet that the caller can't read gets 404, whatever the body says.
 - Only exactly equal names get ids on a printed sheet. So "Alex" and "Alex " with a space after it get none, and nor does a student who is really named "Alex #12".
 - A student who has a sheet may see the show's latest revision number, so they can tell that it has changed, but not for whom. Their printed sheet names those they follow, and an id after a name tells them that some other student has it.
