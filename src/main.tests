@@ -428,6 +428,8 @@ fn set_up_student(name: Str) -> Customer {
   expect admin().post("{show}/additions", nearby.finish()).status() == 200
   expect student.get("{show}/sheets/{id}").status() == 200
   expect student.put("{show}/sheets/{id}/seen", `{"revision":1}`).status() == 204
+  expect student.put("{show}/sheets/{id}/seen", `{"revision":0}`).status() == 204
+  expect student.get("{show}/behind").text_at("behind.0.name") == name
 
   Customer {
     people: [student],

@@ -210,6 +210,11 @@ pub data Sheet is Json {
   dropped: List<Position>,
 }
 
+// Counts the formations that are marked as changed, new or dropped.
+pub fn Sheet.marked_count(self) -> Int {
+  @positions.count(marked => not marked.changes.is_empty()) + @dropped.size
+}
+
 // Formations are matched by name.
 pub fn mark(earlier: [Position], current: [Position]) -> List<Marked> {
   claim result.size == current.size and every i, marked in result { marked.now == current[i] }

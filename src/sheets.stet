@@ -18,6 +18,11 @@ pub fn add_routes(edit router: http.Router<Text>) {
   router.query("GET /shows/:id/sheets/:student", get_sheet)
   router.query("GET /shows/:id/sheets/:student/text", print_sheet)
   router.change("PUT /shows/:id/sheets/:student/seen", record_seen)
+
+  // Staff's list reads every marcher's sheet, which takes seconds at the largest size.
+  router.with(http.Options { cpu: 20s, time_limit: 2m }, group => {
+    group.query("GET /shows/:id/behind", list_behind)
+  })
 }
 
 // Someone who no longer marches has no positions.
@@ -99,6 +104,33 @@ fn print_sheet(
   marked = get_sheet(user, edit tx, id, student, comparison)
   names = access.names_of(edit tx, printing.people_on(marked))
   http.text(200, printing.print(marked, names))
+}
+
+data Holder is Row { id: Student, name: Text }
+data Behind is Json { student: Student, name: Text, since: Int, formations: Int }
+data BehindList is Json { revision: Int, behind: List<Behind> }
+
+// An entry tells of a student's sheet and record, so the list has only those that the caller may
+// read. It takes one sheet at a time, since a large show's come to hundreds of megabytes.
+fn list_behind(user: MaybeStaff<Text>, edit tx: Tx, id: Int) -> BehindList {
+  show = error.found(tx.find<Show>(access.visible_shows(user), id))
+  holders = tx.all<Holder>("""
+    select id, name from {access.visible_accounts(user)} where id in (
+      select sheet.student_id from {access.visible_sheets(user)} where sheet.show_id = {show.id})
+    order by id
+    """)
+
+  var behind = List<Behind>()
+  for holder in holders {
+    page = get_sheet(user, edit tx, show.id, holder.id, Comparison {})
+    is_marching = not page.positions.is_empty()
+    formations = page.marked_count()
+    if is_marching and formations > 0 {
+      behind.push(Behind { student: holder.id, name: holder.name, since: page.since, formations })
+    }
+  }
+
+  BehindList { revision: show.revision, behind }
 }
 
 data Learned is Json { revision: RevisionNumber }

@@ -1,0 +1,126 @@
+// Scenes of the list of who is behind. Ann, Bo, Cy, Di, Ed and Flo are students 2 to 7.
+import json
+import keys { FakeKeys }
+import server/scenarios { TestClient, anonymous }
+import ./choices { ranks_then_pairs, with_show }
+import ./main {
+  add_reserve, add_student, admin, admin_token, record, redraw, remove, signed_in, stored_drill,
+  substitute,
+}
+import ./previews { as_preview, stored_rows }
+
+with scenarios
+
+with Keys, KeyChecks =
+  FakeKeys.with_keys([("DATABASE_URL", "".bytes), ("ADMIN_TOKEN", admin_token.bytes)])
+
+const names: List<Text> = ["Ann", "Bo", "Cy", "Di", "Ed", "Flo"]
+
+// Returns a reply's body. Each entry is a student, their `since` and their `formations`.
+pub fn listing(revision: Int, entries: [(Int, Int, Int)]) -> Text {
+  behind = entries.map(((student, since, formations)) => {
+    json.object()
+      .put("student", student)
+      .put("name", names[student - 2])
+      .put("since", since)
+      .put("formations", formations)
+      .finish()
+  })
+
+  "\{\"revision\":{revision},\"behind\":[{behind.join(",")}]\}"
+}
+
+fn list(client: TestClient = admin()) -> Text { client.get("/shows/1/behind").body }
+
+fn with_new_show(scene: fn()) {
+  with_show(ranks_then_pairs(), () => {
+    expect add_reserve(6).status() == 204
+    scene()
+  })
+}
+
+fn with_learned_show(scene: fn()) {
+  with_new_show(() => {
+    for id in 2..=5 { expect record(admin(), id, 1).status() == 204 }
+    scene()
+  })
+}
+
+test "everyone is behind in a new show, until it's recorded that they've learned it" {
+  with_new_show(() => {
+    before = stored_rows()
+    everyone = listing(1, [(2, 0, 3), (3, 0, 3), (4, 0, 3), (5, 0, 3)])
+    expect list() == everyone and list() == everyone and stored_rows() == before
+
+    for id in 2..=5 { expect record(admin(), id, 1).status() == 204 }
+    expect list() == `{"revision":1,"behind":[]}`
+  })
+}
+
+test "a removal puts just those who are moved behind, and its preview nobody" {
+  with_learned_show(() => {
+    preview = as_preview(`{"based_on":1,"student":3,"repair":"auto"}`)
+    expect admin().post("/shows/1/removals", preview).status() == 200 and list() == listing(1, [])
+    expect remove(1, 3, "auto").status() == 200
+    expect list() == `{"revision":2,"behind":[{"student":4,"name":"Cy","since":1,"formations":3}]}`
+  })
+}
+
+test "only staff and those who have a sheet can ask who is behind" {
+  with_learned_show(() => {
+    expect remove(1, 3, "auto").status() == 200
+    expect list(signed_in(4)) == listing(2, [(4, 1, 3)])
+    expect list(signed_in(3)) == listing(2, [])
+
+    no_show = admin().get("/shows/2/behind")
+    for outsider in [6, 7] {
+      refused = signed_in(outsider).get("/shows/1/behind")
+      expect refused.status() == 404 and no_show.status() == 404 and refused.body == no_show.body
+    }
+
+    expect anonymous().get("/shows/1/behind").status() == 401
+  })
+}
+
+test "a student isn't told who else is behind" {
+  with_new_show(() => {
+    expect record(admin(), 2, 1).status() == 204
+    expect list(signed_in(2)) == listing(1, []) and list(signed_in(4)) == listing(1, [(4, 0, 3)])
+  })
+}
+
+test "a change that's undone leaves behind only those who had learned it" {
+  with_learned_show(() => {
+    first = stored_drill()
+    expect remove(1, 3, "auto").status() == 200 and redraw(2, first).status() == 200
+    expect list() == listing(3, [])
+    expect record(admin(), 4, 2).status() == 204 and list() == listing(3, [(4, 2, 3)])
+  })
+}
+
+test "a substitute is behind, and whoever they replaced isn't" {
+  with_learned_show(() => {
+    expect substitute(1, 3, 6).status() == 200 and list() == listing(2, [(6, 1, 3)])
+    expect record(admin(), 6, 2).status() == 204 and list() == listing(2, [])
+  })
+}
+
+test "a renamed formation puts everyone behind by a new one and a dropped one" {
+  with_learned_show(() => {
+    var draft = stored_drill()
+    draft.formations[2].name = "D"
+    expect redraw(1, draft).status() == 200
+    expect list() == listing(2, [(2, 1, 2), (3, 1, 2), (4, 1, 2), (5, 1, 2)])
+  })
+}
+
+test "a dropped formation is enough to be behind, and a namesake gets no id there" {
+  with_learned_show(() => {
+    _ = add_student("Ann")
+    var draft = stored_drill()
+    draft.formations.remove(2)
+    draft.marchers.reverse()
+    expect redraw(1, draft).status() == 200
+    expect list() == listing(2, [(2, 1, 1), (3, 1, 1), (4, 1, 1), (5, 1, 1)])
+  })
+}
