@@ -1,6 +1,7 @@
 // Scenes of the list of who is behind. Ann, Bo, Cy, Di, Ed and Flo are students 2 to 7.
 import json
 import keys { FakeKeys }
+import tasks
 import server/scenarios { TestClient, anonymous }
 import ./choices { ranks_then_pairs, with_show }
 import ./main {
@@ -122,5 +123,22 @@ test "a dropped formation is enough to be behind, and a namesake gets no id ther
     draft.marchers.reverse()
     expect redraw(1, draft).status() == 200
     expect list() == listing(2, [(2, 1, 1), (3, 1, 1), (4, 1, 1), (5, 1, 1)])
+  })
+}
+
+test "a list that races with a change and a record shows one moment" {
+  with_learned_show(() => {
+    replies = simulate(only: [], () => tasks.map_index(3, i => match i {
+      0 => admin().get("/shows/1/behind")
+      1 => substitute(1, 3, 6)
+      else => record(admin(), 5, 0)
+    }))
+
+    expect replies.map(reply => reply.status()) == [200, 200, 204]
+    both = listing(2, [(5, 0, 3), (6, 1, 3)])
+    expect [listing(1, []), listing(1, [(5, 0, 3)]), listing(2, [(6, 1, 3)]), both].has(
+      replies[0].body
+    )
+    expect list() == both
   })
 }

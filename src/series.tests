@@ -3,6 +3,7 @@
 import json
 import keys { FakeKeys }
 import server/scenarios { Reply, TestClient, kill, start }
+import ./behind { listing }
 import ./changes { Addition, Placement, Removal, Repair, Substitution }
 import ./drill { Drill, Student }
 import ./field
@@ -149,6 +150,34 @@ fn Show.expect_nothing_missed(self, student: Student, page: Sheet) {
 
   expect learned.values().sorted_by(position => position.number)
     == @positions(student, @drills.size)
+}
+
+// ## Who should be behind
+
+// Returns the student's entry, if they march and the drill isn't as they know it.
+fn Show.behind(self, student: Student) -> (Int, Int, Int)? {
+  if not @latest().marchers.has(student) { return none }
+  since = @known(student) else panic("a marcher has a sheet")
+  (known, current) = (@positions(student, since), @positions(student, @drills.size))
+  if known == current { return none }
+
+  differing = (known + current).filter(position => known.has(position) != current.has(position))
+  (student, since, Set.of(differing.map(position => position.formation)).size)
+}
+
+// Staff get everyone's entry, and a student who has a sheet gets only their own.
+fn Show.expect_lists(self, students: Map<Student, TestClient>) {
+  path = "/shows/{@id}/behind"
+  entries = [2, 3, 4, 5, 6, 7].filter_map(student => @behind(student))
+  expect admin().get(path).body == listing(@drills.size, entries)
+  for id, client in students {
+    reply = client.get(path)
+    if @last_change(id) is none {
+      expect reply.status() == 404
+    } else {
+      expect reply.body == listing(@drills.size, entries.filter(entry => entry.0 == id))
+    }
+  }
 }
 
 // ## Taking an action
@@ -298,6 +327,7 @@ fn compare(actions: [(Action, Bool)]) -> List<Show> {
     edit show = shows[Int(is_second)]
     show.act(action, students)
     for id, client in students { show.expect_sheet(client, id, none) }
+    show.expect_lists(students)
 
     stored = json.decode<Drill>(admin().get("/shows/{show.id}").json_at("drill"))
     reserves =
@@ -307,6 +337,7 @@ fn compare(actions: [(Action, Bool)]) -> List<Show> {
   }
 
   for show in shows {
+    show.expect_lists(students)
     expect admin().get("/shows/{show.id}/reserves").json_at("reserves")
       == json.encode(show.reserves.sorted())
     for i, drawn in show.drills {
