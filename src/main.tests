@@ -1,6 +1,7 @@
 // These tests run the real server beside an empty database, on a simulated network and clock.
 import json
 import keys { FakeKeys }
+import sim
 import sql
 import tasks
 import server/access_test { Customer }
@@ -237,12 +238,12 @@ fn whole_show() -> List<Text> {
   paths.map(path => admin().get("/shows/1{path}").body)
 }
 
-test "whatever fails, a change is saved with its sheets and reserves, or not at all" {
-  set_time_limit(5m)
+// Makes a substitution under every kind of fault but those in `except`.
+fn expect_whole_or_nothing(except: [sim.FaultKind]) {
   with_parade(() => {
     _ = add_reserve(6)
     before = whole_show()
-    reply = simulate(() => substitute(1, 3, 6))
+    reply = simulate(except: except, () => substitute(1, 3, 6))
 
     // A write goes on after its client is cut off, for up to the route's limit of 2m.
     if reply.end is not :status(_) { wait(3m) }
@@ -260,6 +261,19 @@ test "whatever fails, a change is saved with its sheets and reserves, or not at 
     expect [2, 3, 4, 5, 6].map(id => admin().get("/shows/1/sheets/{id}").int_at("revision"))
       == [1, 2, 2, 1, 2]
   })
+}
+
+// With `:disk_full`, the scene ends by repeating its writes without room. That makes it so long
+// that stet leaves out some of the single faults, so it's left to the next test.
+test "whatever fails, a change is saved with its sheets and reserves, or not at all" {
+  set_time_limit(5m)
+  expect_whole_or_nothing(except: [:disk_full])
+}
+
+// This is just for those repeats. It says `except`, since `only` would ask for a write to a file.
+test "a change is answered when the server is short of disk or memory" {
+  set_time_limit(5m)
+  expect_whole_or_nothing(except: sim.FaultKind.all.filter(kind => kind is not :disk_full | :error))
 }
 
 pub fn substitute(based_on: Int, student: Int, reserve: Int) -> Reply {
