@@ -215,6 +215,14 @@ pub fn Sheet.marked_count(self) -> Int {
   @positions.count(marked => not marked.changes.is_empty()) + @dropped.size
 }
 
+// Nobody who has something to learn or unlearn counts as up to date, and everyone else does.
+pub proof fn counts_every_difference(earlier: [Position], current: [Position], page: Sheet) {
+  require earlier.all_distinct(was => was.formation)
+  require page.positions == mark(earlier, current) and page.dropped == dropped(earlier, current)
+  claim (page.marked_count() == 0)
+    == (current.all(now => earlier.has(now)) and earlier.all(was => current.has(was)))
+}
+
 // Formations are matched by name.
 pub fn mark(earlier: [Position], current: [Position]) -> List<Marked> {
   claim result.size == current.size and every i, marked in result { marked.now == current[i] }

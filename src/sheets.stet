@@ -113,6 +113,30 @@ data BehindList is Json { revision: Int, behind: List<Behind> }
 // An entry tells of a student's sheet and record, so the list has only those that the caller may
 // read. It takes one sheet at a time, since a large show's come to hundreds of megabytes.
 fn list_behind(user: MaybeStaff<Text>, edit tx: Tx, id: Int) -> BehindList {
+  // Each entry is that of a marcher's sheet, as it's served when no `since` is asked for.
+  claim if succeeds {
+    every entry in result.behind {
+      any get_sheet(_, _, show_id, student, asked) returned page {
+        show_id == id
+          and student == entry.student
+          and asked.since is none
+          and entry.since == page.since
+          and entry.formations == page.marked_count()
+          and entry.formations > 0
+          and not page.positions.is_empty()
+      }
+    }
+  }
+
+  // No marcher whose sheet is read, and has a mark, is left out.
+  claim if succeeds {
+    every get_sheet(_, _, _, student, _) returned page {
+      page.positions.is_empty()
+        or page.marked_count() == 0
+        or result.behind.any(entry => entry.student == student)
+    }
+  }
+
   show = error.found(tx.find<Show>(access.visible_shows(user), id))
   holders = tx.all<Holder>("""
     select id, name from {access.visible_accounts(user)} where id in (
@@ -122,7 +146,7 @@ fn list_behind(user: MaybeStaff<Text>, edit tx: Tx, id: Int) -> BehindList {
 
   var behind = List<Behind>()
   for holder in holders {
-    page = get_sheet(user, edit tx, show.id, holder.id, Comparison {})
+    page = get_sheet(user, edit tx, id, holder.id, Comparison {})
     is_marching = not page.positions.is_empty()
     formations = page.marked_count()
     if is_marching and formations > 0 {
