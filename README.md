@@ -80,8 +80,11 @@ Students may use these, and see only their own:
 | `GET /shows/:id/sheets/:student` | The sheet, with all that differs from the revision that the student has learned marked. `?since=N` compares with revision N instead |
 | `GET /shows/:id/sheets/:student/text` | The same, for printing. A name that another student's account has too, in any show or none, is printed with its id, as in `Alex #12` |
 | `PUT /shows/:id/sheets/:student/seen` | Records that the student has learned `{"revision": N}`, from 0 to the show's latest. It replaces their last record in that show, even a higher one |
+| `GET /shows/:id/behind` | The show's latest `revision`, and the marchers who are `behind`. Staff get them all. A student needs a sheet in the show, and gets only their own entry, if they have one |
 
 Reading a sheet records nothing. With no record, a sheet is compared with the student's first, and if that's still their only one, everything is new. Just those two revisions are compared, so a change that's later undone isn't marked unless a revision that had it was recorded.
+
+A marcher is behind if their sheet, without `?since`, has anything marked. Each has an entry such as `{"student": 4, "name": "Cy", "since": 1, "formations": 3}`, in order of id and all in one reply. `since` is the revision that the sheet is compared with, and `formations` counts those that it marks as changed, new or dropped. Asking records nothing.
 
 A show has up to 1,000 marchers and 200 formations, with coordinates from -1000 to 1000, up to 10,000 counts in a move, and a stride limit of up to 100. Counting gaps, a line has up to 1,000 places and a formation up to 2,000. An upload may be up to 64 MiB. NOTES.md has the finer rules.
 
@@ -112,6 +115,10 @@ A show has up to 1,000 marchers and 200 formations, with coordinates from -1000 
 - Given everyone's latest sheets, a revision issues one to just those whose positions differ, and an empty one to whoever has left.
 - Given an earlier sheet and the current one, a mark names exactly the fields that differ, and if any do, `was` is the earlier position. A position is new exactly when its formation wasn't on the earlier sheet, and dropped exactly when it isn't on the current one.
 
+**Proved of who is behind.**
+- Of the sheets that the list reads, it has an entry for just those that have positions and a mark, with that sheet's `since` and its count of marks. It reads them as the sheet's own route does.
+- That count is 0 exactly when the earlier sheet and the current one have the same positions.
+
 **Proved of saving.** A change is saved only after the call that locks the show has found it at revision `based_on`. A save succeeds only once sheets have been issued from the same drill. A preview's transaction is marked to be rolled back before it saves.
 
 **Where the proofs stop.** They cover calls that return, and not one that panics or runs out of memory. They can't see what a SQL statement does, or that a route passes on the right request and caller. So these are **only tested**:
@@ -119,9 +126,10 @@ A show has up to 1,000 marchers and 200 formations, with coordinates from -1000 
 - That a preview leaves nothing behind, even under crashes and races, and tells what the real request does. Each change in src/series.tests is previewed first, and `moved` is compared with the sheets' marks.
 - Storing and finding drills, sheets and reserves. src/series.tests sends drawn series of changes to two shows, and compares `revised_sheets`, the reserves, and each student's sheet since every revision with what follows from the drills.
 - Recording what a student has learned, and comparing their sheet with that revision. Those series make records too, and after each action, a student who relearns only what's marked has to end up with the latest drill.
-- That a change is saved whole or not at all, under crashes and lost connections, and when changes race or are retried.
+- That the list of who is behind reads every sheet that it should, and its names, order, `revision` and exact counts. Those series compare the staff's list and each student's with the drills after every action. That it saves nothing is checked by the compiler, as for any `query` route.
+- That a change is saved whole or not at all, under crashes and lost connections, and when changes race or are retried. `stet test --thorough` tries all 143 single faults in a substitution, and prints a "Partly tested" line if it ever tries fewer.
 - Who may read what, and who may alter a record. src/privacy.tests plays scenes twice with a difference in one student's sheet or record, and compares the other students' replies on every route, but not how long they take.
 - That a new token ends the last, and that a drill as it's served is small enough to upload.
 - The printed sheet and its namesakes' ids, a chart's gaps, and which problems a refusal lists.
 
-src/model.tests also compares series of changes with a plain model, and the scripts in test/ run the largest shows through the built program. Choosing or previewing on one takes 1 to 6 s.
+src/model.tests also compares series of changes with a plain model, and the scripts in test/ run the largest shows through the built program. Choosing or previewing on one takes 1 to 6 s, and listing a whole band that's behind 1 to 4 s.
