@@ -93,22 +93,25 @@ A show has up to 1,000 marchers and 200 formations, with coordinates from -1000 
 **Checked on every change.** A drill is saved only after a check, which is proved to pass exactly when all of these hold:
 - Every marcher is listed once and has exactly one spot in each formation, nobody else has one, and no two share a spot.
 - If the drill has a `min_spacing`, no two marchers of a formation are closer than that.
-- No straight move between two formations is longer than its counts times the stride limit.
+- No straight move from one formation to the next is longer than its counts times the stride limit.
 - Every note names two different marchers, and nobody has two leaders.
 - No two formations have the same name, and none has over 2,000 places.
 
 **Checked by the database at each commit.** No reserve is marching in their show. A show is at its highest revision. No stored revision or sheet is altered or deleted.
 
-**Proved of a drill and its changes.**
+**Proved of a drill and its changes,** once each formation's repair or place is settled.
 - A line's first and last places are its endpoints. The others are on the nearest grid points to even spacing, and in order. A formation's spots are just its lines' filled places.
 - A removal, a substitution or an addition keeps the drill's `min_spacing`, every line's endpoints and the order of its other marchers, and leaves other lines alone.
-- A substitution, leaving a gap or filling one moves nobody else. Respacing after a removal leaves no gap in a line that still has marchers.
+- A substitution, leaving a gap or filling one moves nobody else. Respacing after a removal closes every gap in the leaver's line, if anyone is left in it.
 - A newcomer is in the gap that was asked for, or just before or after the marcher who was named, with that line's gaps closed.
 - After a removal, the leaver's followers follow the leaver's leader, unless they'd follow themselves. A substitute takes over the leaver's notes, and a newcomer joins a chain as NOTES.md says. Everyone else's notes are kept.
-- A removal, a substitution or an addition makes a drill for the check above, unless it names the wrong student, or a formation, neighbor or gap that isn't there, says `only_gap` where there are several, would leave one marcher to hold a respaced line, or would pass 1,000 marchers.
-- If a drill passed that check, it still does after leaving gaps, or substituting someone who isn't marching. That a valid respacing or addition passes it is only tested.
+- A removal, a substitution or an addition goes on to the check above, unless it:
+  - takes out someone who isn't marching, adds someone who is, or substitutes someone who isn't a reserve
+  - names a formation, neighbor or gap that isn't there, or says `only_gap` where there are several
+  - would leave one marcher to hold a respaced line, or make more than 1,000 marchers.
+- If a drill passed that check, it still does after a removal that leaves the gap in every formation, or after substituting someone who isn't marching. That a valid respacing or addition passes it is only tested.
 
-**Proved of choosing.** Given each formation's options, what they cost and which may follow which, the search gets through as many formations as any choice can. Of the choices that do, it takes the cheapest, and in a tie the one with the earlier option where they first differ. Working out those options and costs from a drill is only tested. Whatever is chosen goes through the check above.
+**Proved of choosing.** `auto` and `gap_near` list each formation's options, score them, and search for the best series. Only the search is proved. It gets through as many formations as any series can, takes the best score among those, and breaks a tie by the earlier option. Listing and scoring the options is only tested. Whatever is chosen goes through the check above.
 
 **Proved of sheets.**
 - Each marcher's positions are the drill's: one for each formation, in order, with its name, their spot, its counts, the distance from their last spot, and their leader.
@@ -116,20 +119,21 @@ A show has up to 1,000 marchers and 200 formations, with coordinates from -1000 
 - Given an earlier sheet and the current one, a mark names exactly the fields that differ, and if any do, `was` is the earlier position. A position is new exactly when its formation wasn't on the earlier sheet, and dropped exactly when it isn't on the current one.
 
 **Proved of who is behind.**
-- Of the sheets that the list reads, it has an entry for just those that have positions and a mark, with that sheet's `since` and its count of marks. It reads them as the sheet's own route does.
-- That count is 0 exactly when the earlier sheet and the current one have the same positions.
+- The list reads each sheet as the sheet's own route does. Of the students whose sheets it reads, it lists just the marchers who have a mark, each with their sheet's `since`.
+- Given an earlier sheet and the current one, the count of marked formations is 0 exactly when their positions are the same. That any other count is right is only tested.
 
-**Proved of saving.** A change is saved only after the call that locks the show has found it at revision `based_on`. A save succeeds only once sheets have been issued from the same drill. A preview's transaction is marked to be rolled back before it saves.
+**Proved of saving.** A change is saved only after the call that locks the show has found it at revision `based_on`. A save succeeds only if the call that issues that revision's sheets does. A preview's transaction is marked to be rolled back before it saves.
 
-**Where the proofs stop.** They cover calls that return, and not one that panics or runs out of memory. They can't see what a SQL statement does, or that a route passes on the right request and caller. So these are **only tested**:
-- That `auto` and `gap_near` take the best choice by the rules above, that what's given outright is passed on as it is, and which formation `no_workable_choice` names. src/planning.tests compares thousands of drawn shows with trying every choice, and checks that `auto` in every formation is never refused.
+**Where the proofs stop.** They cover calls that return, and not one that panics or runs out of memory. They can't see what a SQL statement does. Nor do they cover the code between the proved parts, which has to hand each one the right request, caller, drill or sheets, and then store or send its answer. So these are **only tested**:
+- That every removal and addition uses the student, repairs and places that were asked for, even when nothing is left to the service.
+- That `auto` and `gap_near` take the best choice by the rules above, and which formation `no_workable_choice` names. src/planning.tests compares thousands of drawn shows with trying every choice, and checks that `auto` in every formation is never refused.
 - That a preview leaves nothing behind, even under crashes and races, and tells what the real request does. Each change in src/series.tests is previewed first, and `moved` is compared with the sheets' marks.
-- Storing and finding drills, sheets and reserves. src/series.tests sends drawn series of changes to two shows, and compares `revised_sheets`, the reserves, and each student's sheet since every revision with what follows from the drills.
+- That the changed drill and its sheets are what's stored, and that the right drills, sheets and reserves are found again. src/series.tests sends drawn series of changes to two shows, and compares `revised_sheets`, the reserves, and each student's sheet since every revision with what follows from the drills.
 - Recording what a student has learned, and comparing their sheet with that revision. Those series make records too, and after each action, a student who relearns only what's marked has to end up with the latest drill.
-- That the list of who is behind reads every sheet that it should, and its names, order, `revision` and exact counts. Those series compare the staff's list and each student's with the drills after every action. That it saves nothing is checked by the compiler, as for any `query` route.
+- That the list of who is behind reads every sheet that it should, lists nobody twice, and has the right names, order and `revision`. Those series compare the staff's list and each student's with the drills after every action. That it saves nothing is checked by the compiler, as for any `query` route.
 - That a change is saved whole or not at all, under crashes and lost connections, and when changes race or are retried. `stet test --thorough` tries all 143 single faults in a substitution, and prints a "Partly tested" line if it ever tries fewer.
 - Who may read what, and who may alter a record. src/privacy.tests plays scenes twice with a difference in one student's sheet or record, and compares the other students' replies on every route, but not how long they take.
 - That a new token ends the last, and that a drill as it's served is small enough to upload.
 - The printed sheet and its namesakes' ids, a chart's gaps, and which problems a refusal lists.
 
-src/model.tests also compares series of changes with a plain model, and the scripts in test/ run the largest shows through the built program. Choosing or previewing on one takes 1 to 6 s, and listing a whole band that's behind 1 to 4 s.
+src/model.tests also compares series of changes with a plain model, and the scripts in test/ run the largest shows through the built program. Choosing or previewing on one takes 1 to 9 s, and listing a whole band that's behind 1 to 4 s.
