@@ -1,5 +1,37 @@
 # Reviews
 
+## 2027-01-09, at 2d87618: one bug
+
+### Bug: after earlier shows, changes to a new one take minutes, and then can't be made at all
+**Input.** Use an empty Postgres 15 with its default settings, and one caller.
+1. Add 1,000 students. Store a show with one formation, in which they all stand in a line from 0, 0 to 999, 0, with `max_stride` 1 and 1 count.
+2. Replace its drill 399 times, each with one more count, so that everyone gets a new sheet. None takes over 0.2 s.
+3. Wait two minutes, so that Postgres updates its statistics, as it does by itself.
+4. Store the same drill as a second show, and replace that one in the same way.
+
+**The right answer** is 200 in a fraction of a second, as for the first show. README.md gives seconds even with 200 formations, and no limit on shows or revisions.
+
+**What it did.** Each change was slower than the last: revision 5 took 3 s, revision 10 took 18 s, and revision 24 took 118 s. Revision 25 got 503 after 120 s, and so did a `leave_gap` removal and its preview. Nothing was lost, but the show was stuck at revision 24. After I ran `analyze sheet` by hand, the same removal took 0.06 s.
+
+Smaller bands are slowed too. In the same steps, with 100 revisions in each earlier show:
+
+| Marchers | Formations | Earlier shows | Their slowest change | A change to the new show |
+|-|-|-|-|-|
+| 300 | 20 | 6 | 0.08 s | 8 s at revision 21, and 45 s at 51 |
+| 96 | 40 | 10 | 0.05 s | 6 s at revision 51, and 18 s at 91 |
+
+### What else I tried, and found right
+- Years of use: paging through 2,100 accounts, 230 shows and 250 revisions, with other lists' cursors too, and drawing in 1,000 reserves at once.
+- Rehearsal load on a show of 1,000 marchers and 200 formations: records, sheets, lists and previews during a change, 200 students at once, and 20 staff lists at once.
+- Databases from two earlier builds (254130d and d49851b), a dump and restore, a new ADMIN_TOKEN, and a token replaced through another copy of the server.
+- 150 changes retried under their keys while 109 database connections were cut. Each was saved once, with all of its sheets.
+- One key used for two shows or by two callers, the longest replies repeated, control characters in names, 60 MB of junk as an upload, and a band with nobody left.
+
+### For the owner to decide
+Both need an earlier build, so I didn't count them as bugs.
+1. **A build from before `min_spacing` silently drops it.** I left d49851b running beside this one, on one database. A substitution through it got 200, and saved the drill without its `min_spacing`. Should README.md warn against running an older build once this one has started?
+2. **A show that the first build let grow past 2,000 places can have an `auto` removal refused,** despite rule 15. With 254130d, add a marcher by `after` to a formation of 2,000 places. With this build, removing its soloist by `auto` gets `no_workable_choice`, which doesn't say why. Is any such show stored?
+
 ## 2027-01-09, at 71a1a6c: no bug found
 
 **What I tried,** on two copies of the built program that shared one Postgres:
