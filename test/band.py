@@ -31,6 +31,19 @@ def send(method, path, data=None, status=200, quiet=False):
     return text
 
 
+def timed(method, path, body=None, status=200):
+    """Returns how many seconds the call took."""
+    started = time.monotonic()
+    call(method, path, body, status, quiet=True)
+    return time.monotonic() - started
+
+
+def sql(statements):
+    """Goes straight to the program's database."""
+    psql = ["psql", "-qAtX", os.environ["DATABASE_URL"], "-c", statements]
+    return subprocess.run(psql, stdout=subprocess.PIPE, text=True, check=True).stdout
+
+
 def wait_until_up():
     for _ in range(300):
         try:

@@ -1,0 +1,42 @@
+#!/usr/bin/env python3
+"""Times the changes to a show that's stored after another has had 400 revisions."""
+from statistics import median
+
+from band import MARCHERS, add_students, call, run, sql, timed
+
+
+def one_line(band, counts):
+    line = {"from": {"x": 0, "y": 0}, "to": {"x": len(band) - 1, "y": 0}, "places": band}
+    formation = {"name": "A", "counts": counts, "lines": [line]}
+    return {"max_stride": 1, "marchers": band, "formations": [formation]}
+
+
+def season(band):
+    """Everyone gets a new sheet each time. Returns how long a change usually took."""
+    saved = call("POST", "/shows", {"title": "Fall", "drill": one_line(band, 1)}, 201)
+    show = f"/shows/{saved['show']}"
+    removal = {"based_on": 400, "student": band[1], "repair": "leave_gap"}
+    changes = [
+        ("PUT", f"{show}/drill", {"based_on": number, "drill": one_line(band, number + 1)})
+        for number in range(1, 400)
+    ] + [("POST", f"{show}/removals", body) for body in [removal | {"preview": True}, removal]]
+
+    times = []
+    for change in changes:
+        times.append(timed(*change))
+        # This leaves room for a busy machine.
+        assert times[-1] < 10, f"change {len(times)} to {show} took {times[-1]:.0f} s"
+    print(f"{show}: usually {median(times):.2f} s, and at most {max(times):.2f} s")
+    return median(times)
+
+
+def main():
+    band = add_students(MARCHERS)
+    first = season(band)
+
+    # Postgres would do this within a minute, and not again until the table had grown by a tenth.
+    sql("analyze sheet; alter table sheet set (autovacuum_enabled = false)")
+    assert season(band) < max(3 * first, 0.5)
+
+
+run(main)
