@@ -1,4 +1,5 @@
 """What the scripts share: a client for the built program, and the largest drills."""
+import contextlib
 import json
 import os
 import subprocess
@@ -10,14 +11,14 @@ MARCHERS, FORMATIONS = 1000, 200
 TOKEN = "the-admin-token-for-this-script"
 
 
-def call(method, path, body=None, status=200, quiet=False):
+def call(method, path, body=None, status=200, quiet=False, token=TOKEN):
     data = None if body is None else json.dumps(body, separators=(",", ":")).encode()
-    text = send(method, path, data, status, quiet)
+    text = send(method, path, data, status, quiet, token)
     return json.loads(text) if text.startswith("{") else text
 
 
-def send(method, path, data=None, status=200, quiet=False):
-    headers = {"authorization": f"Bearer {TOKEN}", "content-type": "application/json"}
+def send(method, path, data=None, status=200, quiet=False, token=TOKEN):
+    headers = {"authorization": f"Bearer {token}", "content-type": "application/json"}
     request = urllib.request.Request(os.environ["URL"] + path, data, headers, method=method)
     started = time.monotonic()
     try:
@@ -40,16 +41,17 @@ def timed(method, path, body=None, status=200):
 
 def sql(statements):
     """Goes straight to the program's database."""
-    psql = ["psql", "-qAtX", os.environ["DATABASE_URL"], "-c", statements]
-    return subprocess.run(psql, stdout=subprocess.PIPE, text=True, check=True).stdout
+    psql = ["psql", "-qAtX", "-v", "ON_ERROR_STOP=1", os.environ["DATABASE_URL"]]
+    quietly = f"set client_min_messages = error; {statements}"
+    return subprocess.run(psql, input=quietly, stdout=subprocess.PIPE, text=True, check=True).stdout
 
 
 def wait_until_up():
-    for _ in range(300):
+    for _ in range(1500):
         try:
             return call("GET", "/healthz", quiet=True)
         except (OSError, AssertionError):
-            time.sleep(0.1)
+            time.sleep(0.02)
     raise SystemExit("the server didn't start")
 
 
@@ -70,6 +72,12 @@ def drill(marchers, line_size):
         "follows": [{"follower": b, "leader": a} for a, b in zip(marchers, marchers[1:])],
     } for number in range(FORMATIONS)]
     return {"max_stride": 1, "min_spacing": 2, "marchers": marchers, "formations": formations}
+
+
+def one_line(band, counts):
+    line = {"from": {"x": 0, "y": 0}, "to": {"x": len(band) - 1, "y": 0}, "places": band}
+    formation = {"name": "A", "counts": counts, "lines": [line]}
+    return {"max_stride": 1, "marchers": band, "formations": [formation]}
 
 
 def wide_name(number):
@@ -97,12 +105,18 @@ def add_students(count):
     ]
 
 
-def run(main):
+@contextlib.contextmanager
+def serving():
     server = subprocess.Popen([os.environ["PROGRAM"]], env=os.environ | {"ADMIN_TOKEN": TOKEN})
     try:
         wait_until_up()
-        main()
-        subprocess.run(["grep", "VmHWM", f"/proc/{server.pid}/status"])
+        yield server
     finally:
         server.terminate()
         server.wait()
+
+
+def run(main):
+    with serving() as server:
+        main()
+        subprocess.run(["grep", "VmHWM", f"/proc/{server.pid}/status"])

@@ -2,13 +2,7 @@
 """Times the changes to a show that's stored after another has had 400 revisions."""
 from statistics import median
 
-from band import MARCHERS, add_students, call, run, sql, timed
-
-
-def one_line(band, counts):
-    line = {"from": {"x": 0, "y": 0}, "to": {"x": len(band) - 1, "y": 0}, "places": band}
-    formation = {"name": "A", "counts": counts, "lines": [line]}
-    return {"max_stride": 1, "marchers": band, "formations": [formation]}
+from band import MARCHERS, add_students, call, one_line, run, sql, timed
 
 
 def season(band):
