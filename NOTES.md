@@ -21,6 +21,7 @@
 15. Removing a marcher with `auto` in every formation is never refused.
 16. The list of who is behind has just the marchers whose sheets the caller can read and have something marked, and each entry agrees with that sheet.
 17. Asking for that list records nothing and changes nothing.
+18. A show's changes stay quick, however long the other shows' histories are, with no upkeep of the database by hand.
 
 ## Other rules
 - Lines are straight, so an arc is drawn as several.

@@ -133,6 +133,7 @@ A show has up to 1,000 marchers and 200 formations, with coordinates from -1000 
 - That the list of who is behind reads every sheet that it should, lists nobody twice, and has the right names, order and `revision`. Those series compare the staff's list and each student's with the drills after every action. That it saves nothing is checked by the compiler, as for any `query` route.
 - That a change is saved whole or not at all, under crashes and lost connections, and when changes race or are retried. `stet test --thorough` tries all 143 single faults in a substitution, and prints a "Partly tested" line if it ever tries fewer.
 - Who may read what, and who may alter a record. src/privacy.tests plays scenes twice with a difference in one student's sheet or record, and compares the other students' replies on every route, but not how long they take.
+- That a show's changes, previews, sheets and list stay quick after other shows. test/long_histories.py counts the pages that Postgres reads for each, with statistics from before the show was stored, and test/second_show.py times two shows of 400 revisions. Both need `psql`.
 - That a new token ends the last, and that a drill as it's served is small enough to upload.
 - The printed sheet and its namesakes' ids, a chart's gaps, and which problems a refusal lists.
 

@@ -59,6 +59,9 @@ Revisions is tables.Shared { name = "revision" }
 pub type Reserves {}
 Reserves is tables.Shared { name = "reserve" }
 
+// Look for one student's sheet in one show at a time, with `order by revision` and `limit 1`, which
+// takes one step through the primary key. Postgres plans an `in`, an `exists` or a `max` by its
+// statistics, and those know nothing of a new show, so it may go through whole histories.
 pub type Sheets {}
 
 Sheets is tables.OfMember {
@@ -107,7 +110,10 @@ pub fn visible_sheets(user: MaybeStaff<Text>) -> sql.Rows<Sheets> {
 // A student's shows are those in which they have a sheet.
 pub fn visible_shows(user: MaybeStaff<Text>) -> sql.Rows<Shows> {
   if user.staff is some(staff) { return shows(staff).read_only() }
-  Shows.rows().read_only().where("id in (select sheet.show_id from {visible_sheets(user)})")
+  Shows.rows().read_only().where("""
+    (select sheet.revision from {visible_sheets(user)} where sheet.show_id = show.id
+     order by sheet.revision limit 1) is not null
+    """)
 }
 
 data Named is Row { id: Int, name: Text, has_namesake: Bool }

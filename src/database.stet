@@ -63,8 +63,6 @@ pub Migrations is db.Schema {
         """,
     ),
     // The handlers keep these rules themselves. An older build does too, so it can ignore them.
-    // This one is stated on the show, so that a write reads its drill once and not for each
-    // reserve.
     db_rules.always(
       "no_reserve_is_marching",
       "show",
@@ -107,5 +105,20 @@ pub Migrations is db.Schema {
       "index_account_by_name",
       "create index concurrently if not exists account_by_name on account (name)",
     ),
+    // With this as a choice, Postgres would sort all of a student's sheets to find the latest.
+    db.step("drop_sheet_by_student", "drop index concurrently if exists sheet_by_student")
+      .ignorable(),
+    // This replaces no_reserve_is_marching. It's stated on the show, with the marchers in an array,
+    // so that a write reads the drill once and not for each reserve, whatever the plan.
+    db_rules.always(
+      "no_reserve_is_marching_2",
+      "show",
+      """
+        not exists (select 1 from reserve where reserve.show_id = show.id and reserve.student_id = any(array(
+          select jsonb_array_elements_text(revision.drill -> 'marchers')::bigint from revision
+          where revision.show_id = show.id and revision.number = show.revision)))
+        """,
+    ).ignorable(),
+    db_rules.drop("no_reserve_is_marching").ignorable(),
   ]
 }

@@ -53,9 +53,9 @@ pub fn issue(
 
 fn latest_sheets(edit tx: Tx, staff: Staff<Text>, show_id: Int) -> Map<Student, List<Position>> {
   rows = tx.all<Issued>("""
-    select * from {access.sheets(staff)} where show_id = {show_id} and (student_id, revision) in (
-      select other.student_id, max(other.revision) from {access.sheets(staff)} other
-      where other.show_id = {show_id} group by other.student_id)
+    select latest.* from {access.accounts(staff)}, lateral (
+      select * from {access.sheets(staff)} where show_id = {show_id} and student_id = account.id
+      order by revision desc limit 1) latest
     """)
   var latest = Map<Student, List<Position>>()
   for issued in take rows { latest[issued.student_id] = take issued.positions.value }
@@ -139,8 +139,9 @@ fn list_behind(user: MaybeStaff<Text>, edit tx: Tx, id: Int) -> BehindList {
 
   show = error.found(tx.find<Show>(access.visible_shows(user), id))
   holders = tx.all<Holder>("""
-    select id, name from {access.visible_accounts(user)} where id in (
-      select sheet.student_id from {access.visible_sheets(user)} where sheet.show_id = {show.id})
+    select id, name from {access.visible_accounts(user)}, lateral (
+      select from {access.visible_sheets(user)} where show_id = {show.id} and student_id = account.id
+      order by revision limit 1) first_sheet
     order by id
     """)
 

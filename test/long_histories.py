@@ -18,13 +18,15 @@ PASTS = [(8, [5000], RESERVES), (96, [1000], 1), (96, [100] * 10, 0), (1000, [15
 
 def pages_so_far():
     """A connection's counts are only complete once it has closed."""
-    while sql("""
-        select pid from pg_stat_activity where datname = current_database()
-        and backend_type = 'client backend' and pid <> pg_backend_pid()"""):
+    while not (pages := sql("""
+        select (
+          select sum(heap_blks_read + heap_blks_hit + coalesce(idx_blks_read + idx_blks_hit, 0)
+            + coalesce(toast_blks_read + toast_blks_hit, 0)) from pg_statio_user_tables)
+        where not exists (
+          select from pg_stat_activity where datname = current_database()
+          and backend_type = 'client backend' and pid <> pg_backend_pid())""")):
         time.sleep(0.02)
-    return int(sql("""
-        select sum(heap_blks_read + heap_blks_hit + coalesce(idx_blks_read + idx_blks_hit, 0)
-          + coalesce(toast_blks_read + toast_blks_hit, 0)) from pg_statio_user_tables"""))
+    return int(pages)
 
 
 def add_show(band, revisions):
