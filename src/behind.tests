@@ -4,6 +4,7 @@ import keys { FakeKeys }
 import tasks
 import server/scenarios { TestClient, anonymous }
 import ./choices { ranks_then_pairs, with_show }
+import ./drill { Counts }
 import ./main {
   add_reserve, add_student, admin, admin_token, record, redraw, remove, signed_in, stored_drill,
   substitute,
@@ -123,6 +124,50 @@ test "a dropped formation is enough to be behind, and a namesake gets no id ther
     draft.marchers.reverse()
     expect redraw(1, draft).status() == 200
     expect list() == listing(2, [(2, 1, 1), (3, 1, 1), (4, 1, 1), (5, 1, 1)])
+  })
+}
+
+fn recount_c(based_on: Int, counts: Counts) {
+  var draft = stored_drill()
+  draft.formations[2].counts = counts
+  expect redraw(based_on, draft).status() == 200
+}
+
+test "those with no record stay behind by the whole drill, though a change is undone" {
+  with_new_show(() => {
+    everyone = [(2, 0, 3), (3, 0, 3), (4, 0, 3), (5, 0, 3)]
+    recount_c(1, 9)
+    expect list() == listing(2, everyone)
+
+    cy = admin().get("/shows/1/sheets/4")
+    expect cy.int_at("since") == 1
+    expect [0, 1, 2].map(i => cy.json_at("positions.{i}.changes")) == ["[]", "[]", `["counts"]`]
+
+    recount_c(2, 8)
+    expect list() == listing(3, everyone)
+    expect record(admin(), 4, 3).status() == 204
+    expect list() == listing(3, [(2, 0, 3), (3, 0, 3), (5, 0, 3)])
+  })
+}
+
+test "a reserve who is substituted in, out and in again is still behind" {
+  with_learned_show(() => {
+    expect substitute(1, 3, 6).status() == 200 and list() == listing(2, [(6, 0, 3)])
+    expect add_reserve(3).status() == 204
+    expect substitute(2, 6, 3).status() == 200 and list() == listing(3, [])
+    expect add_reserve(6).status() == 204
+    expect substitute(3, 3, 6).status() == 200 and list() == listing(4, [(6, 0, 3)])
+    expect list(signed_in(6)) == list() and list(signed_in(4)) == listing(4, [])
+  })
+}
+
+test "those with no record aren't behind by a formation that's been dropped" {
+  with_new_show(() => {
+    expect record(admin(), 4, 1).status() == 204
+    var draft = stored_drill()
+    draft.formations[2].name = "D"
+    expect redraw(1, draft).status() == 200
+    expect list() == listing(2, [(2, 0, 3), (3, 0, 3), (4, 1, 2), (5, 0, 3)])
   })
 }
 
