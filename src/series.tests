@@ -165,11 +165,22 @@ fn Show.behind(self, student: Student) -> (Int, Int, Int)? {
   (student, since, Set.of(differing.map(position => position.formation)).size)
 }
 
+// A marcher is only off the list if a record shows that they know their latest positions.
+fn Show.expect_rest_are_ready(self, list: Reply) {
+  listed = List.filled_by(list.int_at("behind.size"), i => list.int_at("behind.{i}.student"))
+  for student in @latest().marchers.filter(id => not listed.has(id)) {
+    expect @seen.has(student)
+    expect @positions(student, @seen[student]) == @positions(student, @drills.size)
+  }
+}
+
 // Staff get everyone's entry, and a student who has a sheet gets only their own.
 fn Show.expect_lists(self, students: Map<Student, TestClient>) {
   path = "/shows/{@id}/behind"
   entries = [2, 3, 4, 5, 6, 7].filter_map(student => @behind(student))
-  expect admin().get(path).body == listing(@drills.size, entries)
+  whole = admin().get(path)
+  @expect_rest_are_ready(whole)
+  expect whole.body == listing(@drills.size, entries)
   for id, client in students {
     reply = client.get(path)
     if @last_change(id) is none {

@@ -74,6 +74,8 @@ fn get_sheet(
   student: Student,
   comparison: Comparison,
 ) -> Sheet {
+  claim if succeeds and comparison.since is some(asked) { result.since == asked }
+
   (show, current) = find_sheet(edit tx, user, id, student)
   since = comparison.since else known_revision(edit tx, user, current)
   require_revision(show, since)
@@ -126,6 +128,11 @@ fn list_behind(user: MaybeStaff<Text>, edit tx: Tx, id: Int) -> BehindList {
           and not page.positions.is_empty()
       }
     }
+  }
+
+  // Nobody is taken to know anything that wasn't recorded for them.
+  claim before get_sheet(_, _, _, student, asked) {
+    last recorded(_, _, id, student) returned record and asked.since == some(record else 0)
   }
 
   // No marcher whose sheet is read, and has a mark, is left out.
@@ -191,13 +198,15 @@ fn require_revision(show: Show, revision: Int) {
   }
 }
 
+fn recorded(edit tx: Tx, user: MaybeStaff<Text>, show_id: Int, student: Student) -> Int? {
+  tx.one<Int>("""
+    select revision from {access.seen(user)} where show_id = {show_id} and student_id = {student}
+    """)
+}
+
 // With no record, a student is taken to know their first sheet, unless that's still their only one.
 fn known_revision(edit tx: Tx, user: MaybeStaff<Text>, current: Issued) -> Int {
-  recorded = tx.one<Int>("""
-    select revision from {access.seen(user)}
-    where show_id = {current.show_id} and student_id = {current.student_id}
-    """)
-  if recorded is some(revision) { return revision }
+  if recorded(edit tx, user, current.show_id, current.student_id) is some(revision) { return revision }
 
   first = row.required(tx.one<Int>("""
     select revision from {access.visible_sheets(user)}
