@@ -1,7 +1,7 @@
 # Notes
 
 ## Open questions
-- **Should a student see who else is behind?** The ticket opens `GET /shows/:id/behind` to students. But an entry's `since` is that student's record, its `formations` comes from their sheet, and just being listed tells of both. Rule 7 keeps those from other students, and the ticket doesn't lift it. So a student's list has only their own entry, if any, and staff get everyone's. To show students the whole list, rule 7 needs an exception from the owner.
+None.
 
 ## Rules that must always hold
 1. Every active marcher has exactly one spot in each formation, and nobody else has one.
@@ -19,9 +19,10 @@
 13. A preview changes no drill, sheet, reserve or record, and tells exactly what the same request would do if it were sent next without `preview`.
 14. Where a repair or a place is left to the service, it takes the best choice that works, and says `no_workable_choice` only when none does.
 15. Removing a marcher with `auto` in every formation is never refused.
-16. The list of who is behind has just the marchers whose sheets the caller can read and have something marked, and each entry agrees with that sheet.
+16. The list of who is behind has just the marchers whose sheets the caller can read and have something marked since their record, or since revision 0 if they have none. Each entry agrees with that sheet, and a student's list has only their own.
 17. Asking for that list records nothing and changes nothing.
 18. A show's changes stay quick, however long the other shows' histories are, with no upkeep of the database by hand.
+19. A marcher leaves the list of who is behind only when a record shows that they know their latest positions, or they stop marching.
 
 ## Other rules
 - Lines are straight, so an arc is drawn as several.

@@ -84,7 +84,9 @@ Students may use these, and see only their own:
 
 Reading a sheet records nothing. With no record, a sheet is compared with the student's first, and if that's still their only one, everything is new. Just those two revisions are compared, so a change that's later undone isn't marked unless a revision that had it was recorded.
 
-A marcher is behind if their sheet, without `?since`, has anything marked. Each has an entry such as `{"student": 4, "name": "Cy", "since": 1, "formations": 3}`, in order of id and all in one reply. `since` is the revision that the sheet is compared with, and `formations` counts those that it marks as changed, new or dropped. Asking records nothing.
+A marcher is behind if their sheet has anything marked since the revision that's recorded for them. Each has an entry such as `{"student": 4, "name": "Cy", "since": 1, "formations": 3}`, in order of id and all in one reply. `since` is the revision that the sheet is compared with, and `formations` counts those that it marks as changed, new or dropped. Asking records nothing.
+
+The list and the sheet differ for a marcher with no record. The list takes them to have learned nothing, so they stay on it with `since` 0 and every formation of the latest drill counted, as on their sheet at `?since=0`. Without `?since`, their sheet is still compared with their first, so it may mark less, or nothing.
 
 A show has up to 1,000 marchers and 200 formations, with coordinates from -1000 to 1000, up to 10,000 counts in a move, and a stride limit of up to 100. Counting gaps, a line has up to 1,000 places and a formation up to 2,000. An upload may be up to 64 MiB. NOTES.md has the finer rules.
 
@@ -119,7 +121,7 @@ A show has up to 1,000 marchers and 200 formations, with coordinates from -1000 
 - Given an earlier sheet and the current one, a mark names exactly the fields that differ, and if any do, `was` is the earlier position. A position is new exactly when its formation wasn't on the earlier sheet, and dropped exactly when it isn't on the current one.
 
 **Proved of who is behind.**
-- The list reads each sheet as the sheet's own route does. Of the students whose sheets it reads, it lists just the marchers who have a mark, each with their sheet's `since`.
+- The list reads each sheet as the sheet's own route does, since the record that it found for that student, or since 0 if it found none. Of the students whose sheets it reads, it lists just the marchers who have a mark, each with their sheet's `since`.
 - Given an earlier sheet and the current one, the count of marked formations is 0 exactly when their positions are the same. That any other count is right is only tested.
 
 **Proved of saving.** A change is saved only after the call that locks the show has found it at revision `based_on`. A save succeeds only if the call that issues that revision's sheets does. A preview's transaction is marked to be rolled back before it saves.
@@ -130,7 +132,7 @@ A show has up to 1,000 marchers and 200 formations, with coordinates from -1000 
 - That a preview leaves nothing behind, even under crashes and races, and tells what the real request does. Each change in src/series.tests is previewed first, and `moved` is compared with the sheets' marks.
 - That the changed drill and its sheets are what's stored, and that the right drills, sheets and reserves are found again. src/series.tests sends drawn series of changes to two shows, and compares `revised_sheets`, the reserves, and each student's sheet since every revision with what follows from the drills.
 - Recording what a student has learned, and comparing their sheet with that revision. Those series make records too, and after each action, a student who relearns only what's marked has to end up with the latest drill.
-- That the list of who is behind reads every sheet that it should, lists nobody twice, and has the right names, order and `revision`. Those series compare the staff's list and each student's with the drills after every action. That it saves nothing is checked by the compiler, as for any `query` route.
+- That the list of who is behind finds every sheet and record that it should, counts every formation since 0, lists nobody twice, and has the right names, order and `revision`. Those series compare the staff's list and each student's with the drills after every action, and check that each marcher who isn't listed has a record of their latest positions. That it saves nothing is checked by the compiler, as for any `query` route.
 - That a change is saved whole or not at all, under crashes and lost connections, and when changes race or are retried. `stet test --thorough` tries all 143 single faults in a substitution, and prints a "Partly tested" line if it ever tries fewer.
 - Who may read what, and who may alter a record. src/privacy.tests plays scenes twice with a difference in one student's sheet or record, and compares the other students' replies on every route, but not how long they take.
 - That a show's changes, previews, sheets and list stay quick after other shows. test/long_histories.py counts the pages that Postgres reads for each, with statistics from before the show was stored, and test/second_show.py times two shows of 400 revisions. Both need `psql`.

@@ -102,7 +102,7 @@ test "a change that's undone leaves behind only those who had learned it" {
 
 test "a substitute is behind, and whoever they replaced isn't" {
   with_learned_show(() => {
-    expect substitute(1, 3, 6).status() == 200 and list() == listing(2, [(6, 1, 3)])
+    expect substitute(1, 3, 6).status() == 200 and list() == listing(2, [(6, 0, 3)])
     expect record(admin(), 6, 2).status() == 204 and list() == listing(2, [])
   })
 }
@@ -180,8 +180,8 @@ test "a list that races with a change and a record shows one moment" {
     }))
 
     expect replies.map(reply => reply.status()) == [200, 200, 204]
-    both = listing(2, [(5, 0, 3), (6, 1, 3)])
-    expect [listing(1, []), listing(1, [(5, 0, 3)]), listing(2, [(6, 1, 3)]), both].has(
+    both = listing(2, [(5, 0, 3), (6, 0, 3)])
+    expect [listing(1, []), listing(1, [(5, 0, 3)]), listing(2, [(6, 0, 3)]), both].has(
       replies[0].body
     )
     expect list() == both

@@ -154,10 +154,10 @@ fn Show.expect_nothing_missed(self, student: Student, page: Sheet) {
 
 // ## Who should be behind
 
-// Returns the student's entry, if they march and the drill isn't as they know it.
+// Returns the student's entry, if they march and the drill isn't as it was at their record.
 fn Show.behind(self, student: Student) -> (Int, Int, Int)? {
   if not @latest().marchers.has(student) { return none }
-  since = @known(student) else panic("a marcher has a sheet")
+  since = @seen.get(student) else 0
   (known, current) = (@positions(student, since), @positions(student, @drills.size))
   if known == current { return none }
 

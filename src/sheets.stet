@@ -115,13 +115,13 @@ data BehindList is Json { revision: Int, behind: List<Behind> }
 // An entry tells of a student's sheet and record, so the list has only those that the caller may
 // read. It takes one sheet at a time, since a large show's come to hundreds of megabytes.
 fn list_behind(user: MaybeStaff<Text>, edit tx: Tx, id: Int) -> BehindList {
-  // Each entry is that of a marcher's sheet, as it's served when no `since` is asked for.
+  // Each entry is that of a marcher's sheet, as it's served with the entry's `since`.
   claim if succeeds {
     every entry in result.behind {
       any get_sheet(_, _, show_id, student, asked) returned page {
         show_id == id
           and student == entry.student
-          and asked.since is none
+          and asked.since == some(entry.since)
           and entry.since == page.since
           and entry.formations == page.marked_count()
           and entry.formations > 0
@@ -154,7 +154,8 @@ fn list_behind(user: MaybeStaff<Text>, edit tx: Tx, id: Int) -> BehindList {
 
   var behind = List<Behind>()
   for holder in holders {
-    page = get_sheet(user, edit tx, id, holder.id, Comparison {})
+    since = recorded(edit tx, user, id, holder.id) else 0
+    page = get_sheet(user, edit tx, id, holder.id, Comparison { since })
     is_marching = not page.positions.is_empty()
     formations = page.marked_count()
     if is_marching and formations > 0 {
@@ -204,9 +205,11 @@ fn recorded(edit tx: Tx, user: MaybeStaff<Text>, show_id: Int, student: Student)
     """)
 }
 
-// With no record, a student is taken to know their first sheet, unless that's still their only one.
+// With no record, a sheet is compared with the student's first, unless that's still their only one.
 fn known_revision(edit tx: Tx, user: MaybeStaff<Text>, current: Issued) -> Int {
-  if recorded(edit tx, user, current.show_id, current.student_id) is some(revision) { return revision }
+  if recorded(edit tx, user, current.show_id, current.student_id) is some(revision) {
+    return revision
+  }
 
   first = row.required(tx.one<Int>("""
     select revision from {access.visible_sheets(user)}

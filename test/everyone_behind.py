@@ -26,6 +26,9 @@ def main():
     call("POST", "/shows", {"title": "Largest", "drill": named_from(0, band)}, 201)
     assert call("GET", "/shows/1/behind") == {"revision": 1, "behind": everyone(band, 0, FORMATIONS)}
 
+    for student in band:
+        call("PUT", f"/shows/1/sheets/{student}/seen", {"revision": 1}, 204, quiet=True)
+
     # Every formation is renamed, so each is looked for through the whole of the other sheet.
     call("PUT", "/shows/1/drill", {"based_on": 1, "drill": named_from(FORMATIONS, band)})
     expected = {"revision": 2, "behind": everyone(band, 1, 2 * FORMATIONS)}
