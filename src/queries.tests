@@ -1,11 +1,12 @@
 // Scenes of requests that have a query. Ann, Bo, Cy, Di, Ed and Flo are students 2 to 7.
 import json
 import keys { FakeKeys }
-import server/scenarios { anonymous }
+import server/scenarios { anonymous, served_routes }
+import server/test_db
 import ./behind { listing }
 import ./choices { ranks_then_pairs, with_show }
 import ./main { add_reserve, admin, admin_token, signed_in, stored_drill }
-import ./previews { as_preview }
+import ./previews { as_preview, stored_rows }
 
 with scenarios
 
@@ -60,5 +61,85 @@ test "records, reserves and tokens take no query either, and a read ignores one"
     expect cy.get("/shows/1/sheets/4?x=1").status() == 200
     expect anonymous().post("/shows/1/removals?preview=true", remove_bo).status() == 401
     expect cy.post("/shows/1/removals?preview=true", remove_bo).status() == 403
+  })
+}
+
+// Returns a path and a body with which staff can use the route. A new route has to be added here.
+fn working_request(method: Str, route: Str) -> (Text, Text) {
+  student = match method {
+    "PUT" => if route.ends_with("/seen") { "4" } else { "7" }
+    else => "6"
+  }
+
+  body: Text = match route {
+    "/accounts" => `{"name":"Gil","role":"student"}`
+    "/accounts/:id/token" => return ("/accounts/5/token", "")
+    "/shows" => json.object().put("title", "Spring").put("drill", stored_drill()).finish()
+    "/shows/:id/drill" => redrawing()
+    "/shows/:id/removals" => remove_bo
+    "/shows/:id/substitutions" => ed_for_bo
+    "/shows/:id/additions" => add_ed
+    "/shows/:id/reserves/:student" => ""
+    "/shows/:id/sheets/:student/seen" => `{"revision":1}`
+    else => panic("{method} {route} needs a request here")
+  }
+
+  (route.replace(":id", "1").replace(":student", student), body)
+}
+
+fn all_rows() -> List<List<List<Text?>>> {
+  stored_rows() + [test_db.rows("select account::text from account order by id")]
+}
+
+fn writes() -> List<(Text, Text)> {
+  served_routes().filter(((method, _)) => method is not "GET" | "HEAD")
+}
+
+type Word = Text where it.size <= 20
+type Pairs = List<(Word, Word?)> where it.size <= 3
+
+test "no write that has a query changes anything, whoever sends it" (pairs: Pairs) {
+  set_time_limit(5m)
+  query = pairs
+    .map(((name, value)) => {
+      if value is some(word) {
+        "{name.percent_encode()}={word.percent_encode()}"
+      } else {
+        name.percent_encode()
+      }
+    })
+    .join("&")
+
+  with_reserve(() => {
+    cy = signed_in(4)
+    before = all_rows()
+    for (method, route) in writes() {
+      (path, body) = working_request(method, route)
+      expect [admin(), cy, anonymous()].map(
+        client => client.call(method, "{path}?{query}", body).status()
+      ) == [400, if route.ends_with("/seen") { 400 } else { 403 }, 401]
+    }
+
+    expect all_rows() == before
+  })
+}
+
+test "a query doesn't use up an idempotency key, and is refused under one that's been used" {
+  with_reserve(() => {
+    (method, route) = each(writes())
+    (path, body) = working_request(method, route)
+    staff = admin().with_header("idempotency-key", "k")
+    before = all_rows()
+    expect staff.call(method, "{path}?x=1", body).status() == 400
+    expect staff.call(method, path, body).status() < 300 and all_rows() != before
+    expect staff.call(method, "{path}?x=1", body).status() == 400
+  })
+}
+
+test "a write that has a query gets 400 even if its path names nothing" {
+  with_reserve(() => {
+    path = each("/shows/9/removals", "/shows/x/removals", "/shows/1/behind", "/nowhere")
+    expect admin().post(path, remove_bo).status() is 404 | 405
+    expect admin().post("{path}?x=1", remove_bo).status() == 400
   })
 }
