@@ -23,6 +23,7 @@ None.
 17. Asking for that list records nothing and changes nothing.
 18. A show's changes stay quick, however long the other shows' histories are, with no upkeep of the database by hand.
 19. A marcher leaves the list of who is behind only when a record shows that they know their latest positions, or they stop marching.
+20. A write that has a query changes nothing.
 
 ## Other rules
 - Lines are straight, so an arc is drawn as several.
@@ -48,6 +49,7 @@ None.
 - Sheets match formations by name, so one that's renamed shows as dropped and new.
 - A student who has left can still read their own sheet, on which every formation that they knew is dropped. Their record stays if they come back. A reserve has no sheet until they march, so nothing can be recorded for them.
 - A student who has left can still ask who is behind, since they have a sheet. Their list is empty.
+- A bare `?` after a write's path counts as a query. The 400 for a query comes before a 404 or a 405, and on a path that has no such route, a caller with no token gets 401.
 - Recording a revision for a sheet that the caller can't read gets 404, whatever the body says.
 - Only exactly equal names get ids on a printed sheet. So "Alex" and "Alex " with a space after it get none, and nor does a student who is really named "Alex #12".
 - A student who has a sheet may see the show's latest revision number, so they can tell that it has changed, but not for whom. Their printed sheet names those they follow, and an id after a name tells them that some other student has it.

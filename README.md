@@ -41,7 +41,7 @@ Travel is measured straight from one spot to the next, for followers too, and pa
 
 ## Routes
 
-Each takes a bearer token. Staff may use them all.
+Each takes a bearer token. Staff may use them all. No write takes a query, so a POST, PUT or DELETE that has one gets 400 and changes nothing, unless its caller gets 401 or 403 first. A read ignores names in its query that it doesn't know.
 
 | Route | What it does |
 |-|-|
@@ -70,7 +70,7 @@ A change that would break a rule gets 422, with up to 100 `problems` such as thi
 
 The reply's `chosen` gives each formation that was left to the service, as `except` would take it. If no choice works, the one problem is `no_workable_choice`, in the first formation that no choice gets through.
 
-**Previews.** Add `"preview": true` to any of those four changes to see what it would do, with nothing saved. You get the real request's refusal, or else its reply with `"preview": true`, the `drill` as it would be served, and `moved`. That has an entry such as `{"student": 4, "formations": 2}` for each marcher who'd have a new or different spot, in order of id.
+**Previews.** Add `"preview": true` to the body of any of those four changes to see what it would do, with nothing saved. You get the real request's refusal, or else its reply with `"preview": true`, the `drill` as it would be served, and `moved`. That has an entry such as `{"student": 4, "formations": 2}` for each marcher who'd have a new or different spot, in order of id.
 
 Students may use these, and see only their own:
 
@@ -135,6 +135,7 @@ A show has up to 1,000 marchers and 200 formations, with coordinates from -1000 
 - That the list of who is behind finds every sheet and record that it should, counts every formation since 0, lists nobody twice, and has the right names, order and `revision`. Those series compare the staff's list and each student's with the drills after every action, and check that each marcher who isn't listed has a record of their latest positions. That it saves nothing is checked by the compiler, as for any `query` route.
 - That a change is saved whole or not at all, under crashes and lost connections, and when changes race or are retried. `stet test --thorough` tries all 143 single faults in a substitution, and prints a "Partly tested" line if it ever tries fewer.
 - Who may read what, and who may alter a record. src/privacy.tests plays scenes twice with a difference in one student's sheet or record, and compares the other students' replies on every route, but not how long they take.
+- That a write with a query changes nothing. src/queries.tests sends drawn queries to every route that writes.
 - That a show's changes, previews, sheets and list stay quick after other shows. test/long_histories.py counts the pages that Postgres reads for each, with statistics from before the show was stored, and test/second_show.py times two shows of 400 revisions. Both need `psql`.
 - That a new token ends the last, and that a drill as it's served is small enough to upload.
 - The printed sheet and its namesakes' ids, a chart's gaps, and which problems a refusal lists.

@@ -72,6 +72,7 @@ fn main() {
         request => access.sign_in(request, admin_token),
         refusals.respond,
         add_routes,
+        order: refusals.NoQueryOnWrites {},
       )
     }
   })

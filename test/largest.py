@@ -22,7 +22,9 @@ def send_widest_bodies(band):
 
     # The server writes each length with two decimals, so this is longer than the upload was.
     _, served = send("GET", f"{show}?revision=1").split(',"drill":')
-    send("PUT", f"{show}/drill", ('{"based_on":3,"drill":' + served).encode())
+    upload = ('{"based_on":3,"drill":' + served).encode()
+    send("PUT", f"{show}/drill?preview=true", upload, 400)
+    send("PUT", f"{show}/drill", upload)
     assert send("GET", show).endswith(served)
 
 
