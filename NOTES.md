@@ -24,6 +24,7 @@ None.
 18. A show's changes stay quick, however long the other shows' histories are, with no upkeep of the database by hand.
 19. A marcher leaves the list of who is behind only when a record shows that they know their latest positions, or they stop marching.
 20. A write that has a query changes nothing.
+21. A large change is saved while others edit a small show, issue tokens or make records about once a second, and so are their writes.
 
 ## Other rules
 - Lines are straight, so an arc is drawn as several.
@@ -54,6 +55,5 @@ None.
 - Only exactly equal names get ids on a printed sheet. So "Alex" and "Alex " with a space after it get none, and nor does a student who is really named "Alex #12".
 - A student who has a sheet may see the show's latest revision number, so they can tell that it has changed, but not for whom. Their printed sheet names those they follow, and an id after a name tells them that some other student has it.
 - An addition that would take a formation past 2,000 places is refused (`too_many_places`). The newcomer can fill one of its gaps instead.
-- Changes to different shows can conflict in the database, and are then tried again. If many very large ones are made at once, some get 503 and change nothing.
 - A copy of the server that freezes during a change holds up other changes to that show for up to 30 s.
 - All staff share all shows: one server is for one band. Accounts, shows and revisions are never deleted.

@@ -90,6 +90,8 @@ The list and the sheet differ for a marcher with no record. The list takes them 
 
 A show has up to 1,000 marchers and 200 formations, with coordinates from -1000 to 1000, up to 10,000 counts in a move, and a stride limit of up to 100. Counting gaps, a line has up to 1,000 places and a formation up to 2,000. An upload may be up to 64 MiB. NOTES.md has the finer rules.
 
+**When a 503 can come.** Changes to one show's drill or reserves take turns. Other writes don't make a change start again, though a new token for one of its marchers waits until it's saved. A request only gets 503 if the database is away, or if it has waited for 30 s, as when that much work on large drills is queued ahead of it. On four cores, with a token or a record each second, nothing was refused while 60 shows of 1,000 marchers and 200 formations were replaced at once, or 24 with uploads of 37 MB. With 44 of those, the changes were saved in 44 s, and 12 of the 43 small writes got 503. Retry under the same `idempotency-key`.
+
 ## What's proved and what's tested
 
 **Checked on every change.** A drill is saved only after a check, which is proved to pass exactly when all of these hold:
@@ -124,7 +126,7 @@ A show has up to 1,000 marchers and 200 formations, with coordinates from -1000 
 - The list reads each sheet as the sheet's own route does, since the record that it found for that student, or since 0 if it found none. Of the students whose sheets it reads, it lists just the marchers who have a mark, each with their sheet's `since`.
 - Given an earlier sheet and the current one, the count of marked formations is 0 exactly when their positions are the same. That any other count is right is only tested.
 
-**Proved of saving.** A change is saved only after the call that locks the show has found it at revision `based_on`. A save succeeds only if the call that issues that revision's sheets does. A preview's transaction is marked to be rolled back before it saves.
+**Proved of saving.** A change is saved only after the call that locks the show has found it at revision `based_on`. A save succeeds only if the call that issues that revision's sheets does. A preview's transaction is marked to be rolled back before it saves. A substitution reads the reserves, and their own routes add or drop one, only after the call that locks the show.
 
 **Where the proofs stop.** They cover calls that return, and not one that panics or runs out of memory. They can't see what a SQL statement does. Nor do they cover the code between the proved parts, which has to hand each one the right request, caller, drill or sheets, and then store or send its answer. So these are **only tested**:
 - That every removal and addition uses the student, repairs and places that were asked for, even when nothing is left to the service.
@@ -133,8 +135,9 @@ A show has up to 1,000 marchers and 200 formations, with coordinates from -1000 
 - That the changed drill and its sheets are what's stored, and that the right drills, sheets and reserves are found again. src/series.tests sends drawn series of changes to two shows, and compares `revised_sheets`, the reserves, and each student's sheet since every revision with what follows from the drills.
 - Recording what a student has learned, and comparing their sheet with that revision. Those series make records too, and after each action, a student who relearns only what's marked has to end up with the latest drill.
 - That the list of who is behind finds every sheet and record that it should, counts every formation since 0, lists nobody twice, and has the right names, order and `revision`. Those series compare the staff's list and each student's with the drills after every action, and check that each marcher who isn't listed has a record of their latest positions. That it saves nothing is checked by the compiler, as for any `query` route.
-- That a change is saved whole or not at all, under crashes and lost connections, and when changes race or are retried. `stet test --thorough` tries all 143 single faults in a substitution, and prints a "Partly tested" line if it ever tries fewer.
+- That a change is saved whole or not at all, under crashes and lost connections, and when changes race or are retried. `stet test --thorough` tries every single fault in a substitution, and prints a "Partly tested" line if it ever tries fewer.
 - Who may read what, and who may alter a record. src/privacy.tests plays scenes twice with a difference in one student's sheet or record, and compares the other students' replies on every route, but not how long they take.
+- That a slow change and a stream of small writes are all saved. src/crowding.tests tries each kind of change against six kinds of write, and test/busy_band.py does it with the largest drills. The loads that bring a 503 were measured by hand.
 - That a write with a query changes nothing. src/queries.tests sends drawn queries to every route that writes.
 - That a show's changes, previews, sheets and list stay quick after other shows. test/long_histories.py counts the pages that Postgres reads for each, with statistics from before the show was stored, and test/second_show.py times two shows of 400 revisions. Both need `psql`.
 - That a new token ends the last, and that a drill as it's served is small enough to upload.

@@ -46,7 +46,11 @@ fn remove(staff: Staff<Text>, edit tx: Tx, id: Int, order: Order<AskedRemoval>) 
 }
 
 fn substitute(staff: Staff<Text>, edit tx: Tx, id: Int, order: Order<Substitution>) -> Saved {
-  in_reserve = reserves.of_show(edit tx, staff, id)
+  // The substitute can't be released between this reading of the reserves and the commit.
+  claim before reserves.of_show(_, _, _) { revisions.lock_show(_, _, id) returned _ }
+
+  show = revisions.lock_show(edit tx, staff, id)
+  in_reserve = reserves.of_show(edit tx, staff, show.id)
   revisions.revise(edit tx, staff, id, order.based_on, order.preview, :substitution, draft => {
     changes.substitute(edit draft, order.change.value, in_reserve)
   }).0

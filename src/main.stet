@@ -51,9 +51,9 @@ fn main() {
   // Check the settings first, since a migration can't be undone.
   http_config.validate(host)
 
-  // Transactions behave as if they ran one at a time, across all copies of the server. So what a
-  // handler has checked is still true when it commits.
-  var opened = db.open_from_settings(db.all_serializable())
+  // What a handler has checked stays true because it holds the show's lock. If transactions were
+  // serializable, small writes elsewhere would conflict with a large change on every try.
+  var opened = db.open_from_settings(db.all_read_committed())
 
   // A change chooses and checks between two statements, which can take longer than the usual 3 s.
   // This leaves room for all of the CPU time that its route allows.

@@ -29,6 +29,8 @@ fn list_reserves(staff: Staff<Text>, edit tx: Tx, id: Int) -> Reserves {
 }
 
 fn add_reserve(staff: Staff<Text>, edit tx: Tx, id: Int, student: Student) {
+  claim before access.reserves(_) { revisions.lock_show(_, _, id) returned _ }
+
   show = revisions.lock_show(edit tx, staff, id)
   accounts.require_students(edit tx, staff, [student])
   if revisions.load(edit tx, staff, show.id, show.revision).marchers.has(student) {
@@ -42,7 +44,10 @@ fn add_reserve(staff: Staff<Text>, edit tx: Tx, id: Int, student: Student) {
 }
 
 fn drop_reserve(staff: Staff<Text>, edit tx: Tx, id: Int, student: Student) {
+  claim before access.reserves(_) { revisions.lock_show(_, _, id) returned _ }
+
+  show = revisions.lock_show(edit tx, staff, id)
   tx.must_change(
-    "delete from {access.reserves(staff)} where show_id = {id} and student_id = {student}"
+    "delete from {access.reserves(staff)} where show_id = {show.id} and student_id = {student}"
   )
 }

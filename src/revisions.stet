@@ -42,7 +42,7 @@ pub fn find_show(edit tx: Tx, staff: Staff<Text>, id: Int) -> Show {
   error.found(tx.find<Show>(access.shows(staff), id))
 }
 
-// Changes to one show take turns, by each taking this lock first.
+// Changes to one show's drill or reserves take turns, by each taking this lock first.
 pub fn lock_show(edit tx: Tx, staff: Staff<Text>, id: Int) -> Show {
   error.found(tx.find_for_update<Show>(access.shows(staff), id))
 }
