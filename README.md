@@ -39,6 +39,10 @@ A drill may also give `min_spacing`, in steps, to a hundredth, above 0 and up to
 
 Travel is measured straight from one spot to the next, for followers too, and paths that cross aren't looked for. To have a move round a corner checked, draw the corner as a formation of its own.
 
+### Upgrading
+
+**Stop every older copy before you start a newer one, and don't go back to an older build.** Nothing stops an older build from running on a newer one's database, and it silently drops what it doesn't know. One from before `min_spacing` answers a substitution with 200, and saves the drill without that setting, so later changes can put marchers too close. Copies of the same build can share a database.
+
 ## Routes
 
 Each takes a bearer token. Staff may use them all. No write takes a query, so a POST, PUT or DELETE that has one gets 400 and changes nothing, unless its caller gets 401 or 403 first. A read ignores names in its query that it doesn't know.

@@ -1,5 +1,5 @@
 // A service that closes the holes in a marching band's show. NOTES.md lists the rules that must
-// always hold. Any number of copies can share the database.
+// always hold. Any number of copies of one build can share the database.
 
 import cores
 import keys
