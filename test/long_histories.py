@@ -108,6 +108,8 @@ def compare(marchers, earlier, kept, plans):
     assert not slower, f"{marchers} marchers, after {earlier}, with {plans} plans: {slower}"
 
 
+assert not sql("select relname from pg_stat_user_tables"), "this wipes its database, so it needs an empty one"
+
 # Postgres may plan a statement for each call's values, or once for any values.
 for past in PASTS:
     for plans in ["custom", "generic"]:
