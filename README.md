@@ -94,7 +94,7 @@ The list and the sheet differ for a marcher with no record. The list takes them 
 
 A show has up to 1,000 marchers and 200 formations, with coordinates from -1000 to 1000, up to 10,000 counts in a move, and a stride limit of up to 100. Counting gaps, a line has up to 1,000 places and a formation up to 2,000. An upload may be up to 64 MiB. NOTES.md has the finer rules.
 
-**When a 503 can come.** Changes to one show's drill or reserves take turns. Other writes don't make a change start again, though a new token for one of its marchers waits until it's saved. A request only gets 503 if the database is away, or if it has waited for 30 s, as when that much work on large drills is queued ahead of it. On four cores, with a token or a record each second, nothing was refused while 60 shows of 1,000 marchers and 200 formations were replaced at once, or 24 with uploads of 37 MB. With 44 of those, the changes were saved in 44 s, and 12 of the 43 small writes got 503. Retry under the same `idempotency-key`.
+**When a 503 can come.** Changes to one show's drill or reserves take turns. Other writes don't make a change start again, though a new token for one of its marchers may wait until it's saved. A request can get 503 if the database is away, or once it has waited for 30 s, as when that much work on large drills is queued ahead of it. On four cores, with a token or a record each second, nothing was refused while 60 shows of 1,000 marchers and 200 formations were replaced at once, or 24 with uploads of 37 MB. With 44 of those, the changes were saved in 44 s, and 12 of the 43 small writes got 503. Retry under the same `idempotency-key`.
 
 ## What's proved and what's tested
 
