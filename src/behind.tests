@@ -1,52 +1,15 @@
 // Scenes of the list of who is behind. Ann, Bo, Cy, Di, Ed and Flo are students 2 to 7.
-import json
-import keys { FakeKeys }
 import tasks
 import server/scenarios { TestClient, anonymous }
-import ./choices { ranks_then_pairs, with_show }
 import ./drill { Counts }
-import ./main {
-  add_reserve, add_student, admin, admin_token, record, redraw, remove, signed_in, stored_drill,
-  substitute,
+import ./helpers {
+  add_reserve, add_student, admin, as_preview, listing, record, redraw, remove, signed_in,
+  stored_drill, stored_rows, substitute, with_learned_show, with_new_show,
 }
-import ./previews { as_preview, stored_rows }
 
 with scenarios
 
-with Keys, KeyChecks =
-  FakeKeys.with_keys([("DATABASE_URL", "".bytes), ("ADMIN_TOKEN", admin_token.bytes)])
-
-const names: List<Text> = ["Ann", "Bo", "Cy", "Di", "Ed", "Flo"]
-
-// Returns a reply's body. Each entry is a student, their `since` and their `formations`.
-pub fn listing(revision: Int, entries: [(Int, Int, Int)]) -> Text {
-  behind = entries.map(((student, since, formations)) => {
-    json.object()
-      .put("student", student)
-      .put("name", names[student - 2])
-      .put("since", since)
-      .put("formations", formations)
-      .finish()
-  })
-
-  "\{\"revision\":{revision},\"behind\":[{behind.join(",")}]\}"
-}
-
 fn list(client: TestClient = admin()) -> Text { client.get("/shows/1/behind").body }
-
-fn with_new_show(scene: fn()) {
-  with_show(ranks_then_pairs(), () => {
-    expect add_reserve(6).status() == 204
-    scene()
-  })
-}
-
-fn with_learned_show(scene: fn()) {
-  with_new_show(() => {
-    for id in 2..=5 { expect record(admin(), id, 1).status() == 204 }
-    scene()
-  })
-}
 
 test "everyone is behind in a new show, until it's recorded that they've learned it" {
   with_new_show(() => {

@@ -1,36 +1,11 @@
 // Scenes in which the service chooses. Ann, Bo, Cy, Di, Ed and Flo are students 2 to 7.
-import keys { FakeKeys }
 import server/scenarios { Reply }
 import ./drill { Counts, Drill, Formation, Line, Spacing, Student }
 import ./field { Coordinate, Point }
-import ./main { add_band, add_show, admin, admin_token, redraw, stored_drill, with_server }
-import ./samples { at, formation, rank }
+import ./helpers { admin, stored_drill, with_show }
+import ./samples { at, formation, pairs_at, rank, rank_at, ranks_then_pairs }
 
 with scenarios
-
-with Keys, KeyChecks =
-  FakeKeys.with_keys([("DATABASE_URL", "".bytes), ("ADMIN_TOKEN", admin_token.bytes)])
-
-fn rank_at(name: Str, counts: Counts, y: Coordinate) -> Formation {
-  formation(name, counts, [rank(y, 6, [2, 3, 4, 5])])
-}
-
-fn pairs_at(name: Str, counts: Counts, y: Coordinate) -> Formation {
-  formation(name, counts, [rank(y, 2, [2, 3]), Line { ..rank(y, 6, [4, 5]), from: at(4, y) }])
-}
-
-pub fn ranks_then_pairs(last_counts: Counts = 8) -> List<Formation> {
-  [rank_at("A", 0, 0), rank_at("B", 4, 4), pairs_at("C", last_counts, 8)]
-}
-
-pub fn with_show(formations: [Formation], scene: fn(), min_spacing: Spacing? = none) {
-  marchers = formations[0].spots().map(spot => spot.student)
-  with_server(() => {
-    add_band()
-    expect add_show(Drill { max_stride: 1, min_spacing, marchers, formations }).status() == 201
-    scene()
-  })
-}
 
 fn remove_auto(student: Student, except: Str = `{}`) -> Reply {
   admin().post(

@@ -1,16 +1,11 @@
 // Scenes of a slow change among other writes. Ann, Bo, Cy, Di, Ed and Flo are students 2 to 7.
-import keys { FakeKeys }
 import tasks
 import server/scenarios { Reply, set_peer }
-import ./main {
-  add_reserve, add_show, admin, admin_token, parade, record, redraw, remove, substitute,
-  with_parade,
+import ./helpers {
+  add_reserve, add_show, admin, parade, record, redraw, remove, substitute, with_parade,
 }
 
 with scenarios
-
-with Keys, KeyChecks =
-  FakeKeys.with_keys([("DATABASE_URL", "".bytes), ("ADMIN_TOKEN", admin_token.bytes)])
 
 type Change = store | redraw | remove | substitute | add
 

@@ -1,6 +1,5 @@
 // These tests run the real server beside an empty database, on a simulated network and clock.
 import json
-import keys { FakeKeys }
 import sim
 import sql
 import tasks
@@ -12,32 +11,14 @@ import server/scenarios {
 import server/test_db
 import ./changes
 import ./drill { Drill }
+import ./helpers {
+  add_band, add_reserve, add_show, add_student, admin, admin_token, parade, places_in, redraw,
+  refusal_of, remove, server_settings, signed_in, stored_drill, substitute, with_parade,
+  with_server, with_token,
+}
 import ./samples
 
 with scenarios
-
-pub const admin_token: Str = "the admin's token for tests"
-
-// The test database accepts any client, so its password is empty.
-with Keys, KeyChecks =
-  FakeKeys.with_keys([("DATABASE_URL", "".bytes), ("ADMIN_TOKEN", admin_token.bytes)])
-
-pub fn with_server(scene: fn()) { test_db.run(main, database.Migrations.steps, scene) }
-
-fn with_token(name: Str, token: Str) -> TestClient {
-  as_user(name).with_header("authorization", "Bearer {token}")
-}
-
-pub fn admin() -> TestClient { with_token("admin", admin_token) }
-
-pub fn add_student(name: Str) -> Int {
-  body = json.object().text("name", name).text("role", "student").finish()
-  admin().post("/accounts", body).int_at("id")
-}
-
-pub fn signed_in(id: Int) -> TestClient {
-  with_token("account {id}", admin().post("/accounts/{id}/token", "").text_at("token"))
-}
 
 test "only staff hand out tokens, and a new token ends the last one" {
   with_server(() => {
@@ -61,7 +42,7 @@ test "an upgrade ends a token that was stored for the admin, and no other" {
     "update account set token_hash = 'one'",
     "insert into account (name, role, token_hash) values ('Max', 'staff', 'two')",
   ]
-  test_db.run(main, earlier, inserts: inserts, () => {
+  test_db.run(main, earlier, settings: server_settings, inserts: inserts, () => {
     expect test_db.rows("select name from account where token_hash is not null") == [["Max"]]
     expect refusal_of("update account set token_hash = 'one' where id = 1") == "a value is invalid"
     expect refusal_of("update account set token_hash = 'one' where id = 2") == "it was saved"
@@ -100,39 +81,6 @@ test "the list of shows needs a token" {
     expect anonymous().get("/shows").status() == 401
   })
 }
-
-// The admin's account is 1, so these are students 2 to 7.
-pub fn add_band() {
-  for name in ["Ann", "Bo", "Cy", "Di", "Ed", "Flo"] { _ = add_student(name) }
-}
-
-// Students 2 to 5 step forward by 4 twice, and may go as far as 8 each time.
-pub fn parade() -> Drill {
-  var draft = samples.parade()
-  draft.marchers = [2, 3, 4, 5]
-  for edit formation in draft.formations { formation.lines[0].places = [2, 3, 4, 5] }
-  draft.formations[1].follows = samples.notes([(3, 2), (4, 3), (5, 4)])
-  draft
-}
-
-pub fn add_show(draft: Drill) -> Reply {
-  admin().post("/shows", json.object().put("title", "Fall").put("drill", draft).finish())
-}
-
-pub fn redraw(based_on: Int, draft: Drill) -> Reply {
-  admin()
-    .put("/shows/1/drill", json.object().put("based_on", based_on).put("drill", draft).finish())
-}
-
-pub fn with_parade(scene: fn()) {
-  with_server(() => {
-    add_band()
-    expect add_show(parade()).status() == 201
-    scene()
-  })
-}
-
-pub fn stored_drill() -> Drill { json.decode<Drill>(admin().get("/shows/1").json_at("drill")) }
 
 test "a show outlasts a restart, and each revision is kept" {
   with_parade(() => {
@@ -176,15 +124,6 @@ test "a change to an old revision is refused" {
     expect redraw(1, parade()).status() == 200
     expect redraw(each(1, 3), parade()).text_at("code") == "stale_revision"
   })
-}
-
-pub fn remove(based_on: Int, student: Int, repair: Str) -> Reply {
-  body = json.object().put("based_on", based_on).put("student", student).put("repair", repair)
-  admin().post("/shows/1/removals", body.finish())
-}
-
-fn places_in(formation: Int) -> Text {
-  admin().get("/shows/1").json_at("drill.formations.{formation}.lines.0.places")
 }
 
 test "a removal repairs each formation in the way that's asked" {
@@ -276,20 +215,6 @@ test "a change is answered when the server is short of disk or memory" {
   expect_whole_or_nothing(except: sim.FaultKind.all.filter(kind => kind is not :disk_full | :error))
 }
 
-pub fn substitute(based_on: Int, student: Int, reserve: Int) -> Reply {
-  body = json.object().put("based_on", based_on).put("student", student).put("reserve", reserve)
-  admin().post("/shows/1/substitutions", body.finish())
-}
-
-pub fn record(client: TestClient, student: Int, revision: Int, show: Int = 1) -> Reply {
-  client.put(
-    "/shows/{show}/sheets/{student}/seen",
-    json.object().put("revision", revision).finish(),
-  )
-}
-
-pub fn add_reserve(student: Int) -> Reply { admin().put("/shows/1/reserves/{student}", "") }
-
 test "a reserve is a student who isn't marching" {
   with_parade(() => {
     expect [6, 6, 7, 2, 1, 99].map(id => add_reserve(id).status()) == [204, 204, 204, 409, 422, 422]
@@ -336,15 +261,6 @@ test "a reserve who is substituted and released at once is only one of those" {
     expect statuses == if stored_drill().marchers.has(6) { [200, 404] } else { [422, 204] }
     expect admin().get("/shows/1/reserves").json_at("reserves") == "[]"
   })
-}
-
-// Sends a statement straight to the database, and returns why it was refused.
-fn refusal_of(statement: sql.Statement) -> Text {
-  with db.Pool = db.new_pool(), db.Db = test_db.of_scene() {
-    db.transaction(tx => tx.execute(statement)) catch refusal { return "{refusal}" }
-  }
-
-  "it was saved"
 }
 
 test "the database refuses a marching reserve, half a change, and any rewriting of the past" {

@@ -1,24 +1,16 @@
 // Scenes of previews. Ann, Bo, Cy, Di, Ed and Flo are students 2 to 7.
 import json
-import keys { FakeKeys }
 import tasks
 import server/scenarios { Reply, TestClient, becomes_true, wait }
-import server/test_db
-import ./choices { ranks_then_pairs, with_show }
 import ./drill { Drill }
-import ./main { add_reserve, admin, admin_token, record, signed_in, stored_drill }
-import ./samples { formation, rank }
+import ./helpers {
+  add_reserve, admin, as_preview, ed_for_bo, record, redrawing, remove_bo, signed_in, stored_drill,
+  stored_rows, with_show,
+}
+import ./samples { formation, rank, ranks_then_pairs }
 import ./sheet
 
 with scenarios
-
-with Keys, KeyChecks =
-  FakeKeys.with_keys([("DATABASE_URL", "".bytes), ("ADMIN_TOKEN", admin_token.bytes)])
-
-const remove_bo: Str = `{"based_on":1,"student":3,"repair":"auto"}`
-const ed_for_bo: Str = `{"based_on":1,"student":3,"reserve":6}`
-
-pub fn as_preview(body: Str, value: Str = "true") -> Text { "\{\"preview\":{value},{body[1..]}" }
 
 fn send(client: TestClient, route: Str, body: Str) -> Reply {
   if route == "drill" {
@@ -26,21 +18,6 @@ fn send(client: TestClient, route: Str, body: Str) -> Reply {
   } else {
     client.post("/shows/1/{route}", body)
   }
-}
-
-fn redrawing(draft: Drill) -> Text {
-  json.object().put("based_on", 1).put("drill", draft).finish()
-}
-
-// Returns every row that a preview has to leave alone.
-pub fn stored_rows() -> List<List<List<Text?>>> {
-  [
-    test_db.rows("select * from show order by 1"),
-    test_db.rows("select * from revision order by 1, 2"),
-    test_db.rows("select * from sheet order by 1, 2, 3"),
-    test_db.rows("select * from reserve order by 1, 2"),
-    test_db.rows("select * from seen order by 1, 2"),
-  ]
 }
 
 test "a preview shows a removal without making it" {
@@ -75,7 +52,7 @@ test "a reserve who is only previewed stays one, and can't see the show" {
 }
 
 fn solo(name: Str, id: Int) -> Text {
-  redrawing(Drill {
+  redrawing(1, Drill {
     max_stride: 1,
     marchers: [id],
     formations: [formation(name, 0, [rank(0, 0, [id])])],
@@ -140,13 +117,13 @@ test "`moved` matches formations by name, and counts only spots" {
     draft.formations.reverse()
     for edit each_one in draft.formations { each_one.counts = 20 }
     draft.formations.remove(1)
-    preview = send(admin(), "drill", as_preview(redrawing(draft)))
+    preview = send(admin(), "drill", as_preview(redrawing(1, draft)))
     expect preview.json_at("moved") == "[]" and preview.json_at("revised_sheets") == "[2,3,4,5]"
 
     draft.formations[0].name = "Renamed"
     draft.formations[1].lines[0].places = [5, 3, 4, 2]
     expect json.decode<List<sheet.Moved>>(
-      send(admin(), "drill", as_preview(redrawing(draft))).json_at("moved")
+      send(admin(), "drill", as_preview(redrawing(1, draft))).json_at("moved")
     ).map(entry => (entry.student, entry.formations)) == [(2, 2), (3, 1), (4, 1), (5, 2)]
   })
 }

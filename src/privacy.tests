@@ -1,18 +1,12 @@
 // Each test plays a scene twice, with a difference in one student's sheet or record, and compares
 // every reply that the other students can get.
-import keys { FakeKeys }
 import server/scenarios { TestClient, anonymous }
 import server/two_worlds { Worlds }
 import ./drill { Drill }
-import ./main {
-  add_reserve, add_show, admin_token, parade, record, redraw, remove, signed_in, with_parade,
-}
+import ./helpers { add_reserve, add_show, parade, record, redraw, remove, signed_in, with_parade }
 import ./samples { formation, notes, rank }
 
 with scenarios
-
-with Keys, KeyChecks =
-  FakeKeys.with_keys([("DATABASE_URL", "".bytes), ("ADMIN_TOKEN", admin_token.bytes)])
 
 // Di is student 5. Ann (2) and Cy (4) march with her, Bo (3) has left, Ed (6) is in reserve, and
 // Flo (7) has nothing to do with the show, which is then at revision 2.

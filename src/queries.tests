@@ -1,41 +1,24 @@
 // Scenes of requests that have a query. Ann, Bo, Cy, Di, Ed and Flo are students 2 to 7.
 import json
-import keys { FakeKeys }
 import server/scenarios { anonymous, served_routes }
 import server/test_db
-import ./behind { listing }
-import ./choices { ranks_then_pairs, with_show }
-import ./main { add_reserve, admin, admin_token, signed_in, stored_drill }
-import ./previews { as_preview, stored_rows }
+import ./helpers {
+  admin, as_preview, ed_for_bo, listing, redrawing, remove_bo, signed_in, stored_drill, stored_rows,
+  with_new_show,
+}
 
 with scenarios
 
-with Keys, KeyChecks =
-  FakeKeys.with_keys([("DATABASE_URL", "".bytes), ("ADMIN_TOKEN", admin_token.bytes)])
-
-const remove_bo: Str = `{"based_on":1,"student":3,"repair":"auto"}`
-const ed_for_bo: Str = `{"based_on":1,"student":3,"reserve":6}`
 const add_ed: Str = `{"based_on":1,"student":6,"place":{"after":3}}`
 
-fn redrawing() -> Text {
-  json.object().put("based_on", 1).put("drill", stored_drill()).finish()
-}
-
-fn with_reserve(scene: fn()) {
-  with_show(ranks_then_pairs(), () => {
-    expect add_reserve(6).status() == 204
-    scene()
-  })
-}
-
 test "a change that has a query is refused, and told where `preview` goes" {
-  with_reserve(() => {
+  with_new_show(() => {
     for query in ["preview=true", "dry_run=1"] {
       for refused in [
         admin().post("/shows/1/removals?{query}", remove_bo),
         admin().post("/shows/1/substitutions?{query}", ed_for_bo),
         admin().post("/shows/1/additions?{query}", add_ed),
-        admin().put("/shows/1/drill?{query}", redrawing()),
+        admin().put("/shows/1/drill?{query}", redrawing(1, stored_drill())),
       ] {
         expect refused.status() == 400
         expect refused.text_at("error").contains("`preview` goes in the body")
@@ -49,7 +32,7 @@ test "a change that has a query is refused, and told where `preview` goes" {
 }
 
 test "records, reserves and tokens take no query either, and a read ignores one" {
-  with_reserve(() => {
+  with_new_show(() => {
     expect admin().put("/shows/1/sheets/4/seen?preview=true", `{"revision":1}`).status() == 400
     expect admin().get("/shows/1/behind").body
       == listing(1, [(2, 0, 3), (3, 0, 3), (4, 0, 3), (5, 0, 3)])
@@ -75,7 +58,7 @@ fn working_request(method: Str, route: Str) -> (Text, Text) {
     "/accounts" => `{"name":"Gil","role":"student"}`
     "/accounts/:id/token" => return ("/accounts/5/token", "")
     "/shows" => json.object().put("title", "Spring").put("drill", stored_drill()).finish()
-    "/shows/:id/drill" => redrawing()
+    "/shows/:id/drill" => redrawing(1, stored_drill())
     "/shows/:id/removals" => remove_bo
     "/shows/:id/substitutions" => ed_for_bo
     "/shows/:id/additions" => add_ed
@@ -110,7 +93,7 @@ test "no write that has a query changes anything, whoever sends it" (pairs: Pair
     })
     .join("&")
 
-  with_reserve(() => {
+  with_new_show(() => {
     cy = signed_in(4)
     before = all_rows()
     for (method, route) in writes() {
@@ -125,7 +108,7 @@ test "no write that has a query changes anything, whoever sends it" (pairs: Pair
 }
 
 test "a query doesn't use up an idempotency key, and is refused under one that's been used" {
-  with_reserve(() => {
+  with_new_show(() => {
     (method, route) = each(writes())
     (path, body) = working_request(method, route)
     staff = admin().with_header("idempotency-key", "k")
@@ -137,7 +120,7 @@ test "a query doesn't use up an idempotency key, and is refused under one that's
 }
 
 test "a write that has a query gets 400 even if its path names nothing" {
-  with_reserve(() => {
+  with_new_show(() => {
     path = each("/shows/9/removals", "/shows/x/removals", "/shows/1/behind", "/nowhere")
     expect admin().post(path, remove_bo).status() is 404 | 405
     expect admin().post("{path}?x=1", remove_bo).status() == 400

@@ -37,3 +37,15 @@ pub fn parade() -> Drill {
     ],
   }
 }
+
+pub fn rank_at(name: Str, counts: Counts, y: Coordinate) -> Formation {
+  formation(name, counts, [rank(y, 6, [2, 3, 4, 5])])
+}
+
+pub fn pairs_at(name: Str, counts: Counts, y: Coordinate) -> Formation {
+  formation(name, counts, [rank(y, 2, [2, 3]), Line { ..rank(y, 6, [4, 5]), from: at(4, y) }])
+}
+
+pub fn ranks_then_pairs(last_counts: Counts = 8) -> List<Formation> {
+  [rank_at("A", 0, 0), rank_at("B", 4, 4), pairs_at("C", last_counts, 8)]
+}

@@ -1,22 +1,19 @@
 // Sends the server a series of changes to two shows. After each, what it serves has to be what
 // follows from the revisions, by a plain reading of the rules that doesn't call the sheet module.
 import json
-import keys { FakeKeys }
 import server/scenarios { Reply, TestClient, kill, start }
-import ./behind { listing }
 import ./changes { Addition, Placement, Removal, Repair, Substitution }
 import ./drill { Drill, Student }
 import ./field
-import ./main { add_band, add_show, admin, admin_token, parade, record, signed_in, with_server }
+import ./helpers {
+  add_band, add_show, admin, as_preview, listing, parade, record, redraw, redrawing, remove,
+  signed_in, stored_rows, substitute, with_server,
+}
 import ./planning { AskedAddition, AskedRemoval }
-import ./previews { as_preview, stored_rows }
 import ./rules
 import ./sheet { Change, Marked, Moved, Position, Sheet }
 
 with scenarios
-
-with Keys, KeyChecks =
-  FakeKeys.with_keys([("DATABASE_URL", "".bytes), ("ADMIN_TOKEN", admin_token.bytes)])
 
 type Id = Int where 2 <= it <= 7
 type Index = Int where 0 <= it <= 2
@@ -293,7 +290,7 @@ fn Show.act(edit self, action: Action, students: Map<Student, TestClient>) {
     }
     :redraw(change) => {
       redrawn = @edited(change)
-      body = json.object().put("based_on", @drills.size).put("drill", redrawn).finish()
+      body = redrawing(@drills.size, redrawn)
       reply = @previewed(body, sent => admin().put("/shows/{@id}/drill", sent))
       @follow(reply, draft => draft = redrawn)
     }

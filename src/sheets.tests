@@ -1,21 +1,17 @@
 // Scenes of what a student's sheet says. The band's Ann, Bo, Cy, Di, Ed and Flo are students 2
 // to 7.
 import json
-import keys { FakeKeys }
 import tasks
 import server/scenarios { TestClient, anonymous, kill, start }
 import server/test_db
 import ./drill { Drill, Formation }
-import ./main {
-  add_band, add_reserve, add_show, add_student, admin, admin_token, record, remove, signed_in,
-  substitute, with_server,
+import ./helpers {
+  add_band, add_reserve, add_show, add_student, admin, record, remove, signed_in, substitute,
+  with_server,
 }
 import ./samples { formation, notes, rank }
 
 with scenarios
-
-with Keys, KeyChecks =
-  FakeKeys.with_keys([("DATABASE_URL", "".bytes), ("ADMIN_TOKEN", admin_token.bytes)])
 
 // Revision 2 respaces Cy's line, and revision 3 substitutes Ed for her leader, Di.
 fn after_two_changes(scene: fn(TestClient)) {

@@ -1,19 +1,14 @@
 // Scenes of a drill's `min_spacing`. Ann, Bo, Cy, Di, Ed and Flo are students 2 to 7.
 import json
-import keys { FakeKeys }
 import server/scenarios { Reply }
 import ./drill { Drill, Line, Spacing, Student }
 import ./field { Point }
-import ./main {
-  add_band, add_reserve, add_show, admin, admin_token, redraw, remove, stored_drill, substitute,
-  with_server,
+import ./helpers {
+  add_band, add_reserve, add_show, admin, redraw, remove, stored_drill, substitute, with_server,
 }
 import ./samples { at, formation, rank }
 
 with scenarios
-
-with Keys, KeyChecks =
-  FakeKeys.with_keys([("DATABASE_URL", "".bytes), ("ADMIN_TOKEN", admin_token.bytes)])
 
 fn opener(min_spacing: Spacing?, lines: [Line]) -> Drill {
   marchers = lines.flat_map(line => line.marchers())

@@ -1,0 +1,164 @@
+// What the scenes share. They run the real server beside an empty database, on a simulated network
+// and clock.
+import json
+import sql
+import server/db { Schema }
+import server/scenarios { Reply, TestClient, as_user }
+import server/test_db
+import ./database
+import ./drill { Drill, Formation, Spacing }
+import ./main
+import ./samples { ranks_then_pairs }
+
+pub const admin_token: Str = "the admin's token for tests"
+pub const server_settings: [Str] = ["ADMIN_TOKEN={admin_token}"]
+
+// ## Starting a scene
+
+pub fn with_server(scene: fn()) {
+  test_db.run(main.main, database.Migrations.steps, settings: server_settings, scene: scene)
+}
+
+pub fn with_parade(scene: fn()) {
+  with_server(() => {
+    add_band()
+    expect add_show(parade()).status() == 201
+    scene()
+  })
+}
+
+pub fn with_show(formations: [Formation], scene: fn(), min_spacing: Spacing? = none) {
+  marchers = formations[0].spots().map(spot => spot.student)
+  with_server(() => {
+    add_band()
+    expect add_show(Drill { max_stride: 1, min_spacing, marchers, formations }).status() == 201
+    scene()
+  })
+}
+
+pub fn with_new_show(scene: fn()) {
+  with_show(ranks_then_pairs(), () => {
+    expect add_reserve(6).status() == 204
+    scene()
+  })
+}
+
+pub fn with_learned_show(scene: fn()) {
+  with_new_show(() => {
+    for id in 2..=5 { expect record(admin(), id, 1).status() == 204 }
+    scene()
+  })
+}
+
+// ## Accounts
+
+pub fn with_token(name: Str, token: Str) -> TestClient {
+  as_user(name).with_header("authorization", "Bearer {token}")
+}
+
+pub fn admin() -> TestClient { with_token("admin", admin_token) }
+
+pub fn add_student(name: Str) -> Int {
+  body = json.object().text("name", name).text("role", "student").finish()
+  admin().post("/accounts", body).int_at("id")
+}
+
+pub fn signed_in(id: Int) -> TestClient {
+  with_token("account {id}", admin().post("/accounts/{id}/token", "").text_at("token"))
+}
+
+const names: List<Text> = ["Ann", "Bo", "Cy", "Di", "Ed", "Flo"]
+
+// The admin's account is 1, so these are students 2 to 7.
+pub fn add_band() {
+  for name in names { _ = add_student(name) }
+}
+
+// ## Requests
+
+// Students 2 to 5 step forward by 4 twice, and may go as far as 8 each time.
+pub fn parade() -> Drill {
+  var draft = samples.parade()
+  draft.marchers = [2, 3, 4, 5]
+  for edit formation in draft.formations { formation.lines[0].places = [2, 3, 4, 5] }
+  draft.formations[1].follows = samples.notes([(3, 2), (4, 3), (5, 4)])
+  draft
+}
+
+pub fn add_show(draft: Drill) -> Reply {
+  admin().post("/shows", json.object().put("title", "Fall").put("drill", draft).finish())
+}
+
+pub fn redrawing(based_on: Int, draft: Drill) -> Text {
+  json.object().put("based_on", based_on).put("drill", draft).finish()
+}
+
+pub fn redraw(based_on: Int, draft: Drill) -> Reply {
+  admin().put("/shows/1/drill", redrawing(based_on, draft))
+}
+
+pub fn remove(based_on: Int, student: Int, repair: Str) -> Reply {
+  body = json.object().put("based_on", based_on).put("student", student).put("repair", repair)
+  admin().post("/shows/1/removals", body.finish())
+}
+
+pub fn substitute(based_on: Int, student: Int, reserve: Int) -> Reply {
+  body = json.object().put("based_on", based_on).put("student", student).put("reserve", reserve)
+  admin().post("/shows/1/substitutions", body.finish())
+}
+
+pub fn add_reserve(student: Int) -> Reply { admin().put("/shows/1/reserves/{student}", "") }
+
+pub fn record(client: TestClient, student: Int, revision: Int, show: Int = 1) -> Reply {
+  client.put(
+    "/shows/{show}/sheets/{student}/seen",
+    json.object().put("revision", revision).finish(),
+  )
+}
+
+pub const remove_bo: Str = `{"based_on":1,"student":3,"repair":"auto"}`
+pub const ed_for_bo: Str = `{"based_on":1,"student":3,"reserve":6}`
+
+pub fn as_preview(body: Str, value: Str = "true") -> Text { "\{\"preview\":{value},{body[1..]}" }
+
+// ## What is served and stored
+
+pub fn stored_drill() -> Drill { json.decode<Drill>(admin().get("/shows/1").json_at("drill")) }
+
+pub fn places_in(formation: Int) -> Text {
+  admin().get("/shows/1").json_at("drill.formations.{formation}.lines.0.places")
+}
+
+// Returns a reply's body. Each entry is a student, their `since` and their `formations`.
+pub fn listing(revision: Int, entries: [(Int, Int, Int)]) -> Text {
+  behind = entries.map(((student, since, formations)) => {
+    json.object()
+      .put("student", student)
+      .put("name", names[student - 2])
+      .put("since", since)
+      .put("formations", formations)
+      .finish()
+  })
+
+  "\{\"revision\":{revision},\"behind\":[{behind.join(",")}]\}"
+}
+
+// Returns every row that a preview has to leave alone.
+pub fn stored_rows() -> List<List<List<Text?>>> {
+  [
+    test_db.rows("select * from show order by 1"),
+    test_db.rows("select * from revision order by 1, 2"),
+    test_db.rows("select * from sheet order by 1, 2, 3"),
+    test_db.rows("select * from reserve order by 1, 2"),
+    test_db.rows("select * from seen order by 1, 2"),
+  ]
+}
+
+// Sends a statement straight to the database, and returns why it was refused.
+pub fn refusal_of(statement: sql.Statement) -> Text {
+  with db.Pool = db.new_pool(), db.Db = test_db.of_scene() {
+    db.transaction(tx => tx.execute(statement)) catch refusal { return "{refusal}" }
+  }
+
+  "it was saved"
+}
