@@ -1,11 +1,12 @@
-// Scenes of the list of who is behind. Ann, Bo, Cy, Di, Ed and Flo are students 2 to 7.
+// Scenes of the list of who is behind.
 import tasks
 import server/scenarios { TestClient, anonymous }
 import ./drill { Counts }
 import ./helpers {
-  add_reserve, add_student, admin, as_preview, listing, record, redraw, remove, signed_in,
-  stored_drill, stored_rows, substitute, with_learned_show, with_new_show,
+  add_reserve, add_student, admin, as_preview, listing, record, redraw, remove, remove_bo,
+  signed_in, stored_drill, stored_rows, substitute, with_learned_show, with_new_show,
 }
+import ./samples { ann, bo, cy, di, ed, flo, with_ids }
 
 with scenarios
 
@@ -14,31 +15,32 @@ fn list(client: TestClient = admin()) -> Text { client.get("/shows/1/behind").bo
 test "everyone is behind in a new show, until it's recorded that they've learned it" {
   with_new_show(() => {
     before = stored_rows()
-    everyone = listing(1, [(2, 0, 3), (3, 0, 3), (4, 0, 3), (5, 0, 3)])
+    everyone = listing(1, [(ann, 0, 3), (bo, 0, 3), (cy, 0, 3), (di, 0, 3)])
     expect list() == everyone and list() == everyone and stored_rows() == before
 
-    for id in 2..=5 { expect record(admin(), id, 1).status() == 204 }
+    for id in [ann, bo, cy, di] { expect record(admin(), id, 1).status() == 204 }
     expect list() == `{"revision":1,"behind":[]}`
   })
 }
 
 test "a removal puts just those who are moved behind, and its preview nobody" {
   with_learned_show(() => {
-    preview = as_preview(`{"based_on":1,"student":3,"repair":"auto"}`)
+    preview = as_preview(remove_bo)
     expect admin().post("/shows/1/removals", preview).status() == 200 and list() == listing(1, [])
-    expect remove(1, 3, "auto").status() == 200
-    expect list() == `{"revision":2,"behind":[{"student":4,"name":"Cy","since":1,"formations":3}]}`
+    expect remove(1, bo, "auto").status() == 200
+    expect list()
+      == with_ids(`{"revision":2,"behind":[{"student":$Cy,"name":"Cy","since":1,"formations":3}]}`)
   })
 }
 
 test "only staff and those who have a sheet can ask who is behind" {
   with_learned_show(() => {
-    expect remove(1, 3, "auto").status() == 200
-    expect list(signed_in(4)) == listing(2, [(4, 1, 3)])
-    expect list(signed_in(3)) == listing(2, [])
+    expect remove(1, bo, "auto").status() == 200
+    expect list(signed_in(cy)) == listing(2, [(cy, 1, 3)])
+    expect list(signed_in(bo)) == listing(2, [])
 
     no_show = admin().get("/shows/2/behind")
-    for outsider in [6, 7] {
+    for outsider in [ed, flo] {
       refused = signed_in(outsider).get("/shows/1/behind")
       expect refused.status() == 404 and no_show.status() == 404 and refused.body == no_show.body
     }
@@ -49,24 +51,25 @@ test "only staff and those who have a sheet can ask who is behind" {
 
 test "a student isn't told who else is behind" {
   with_new_show(() => {
-    expect record(admin(), 2, 1).status() == 204
-    expect list(signed_in(2)) == listing(1, []) and list(signed_in(4)) == listing(1, [(4, 0, 3)])
+    expect record(admin(), ann, 1).status() == 204
+    expect list(signed_in(ann)) == listing(1, [])
+      and list(signed_in(cy)) == listing(1, [(cy, 0, 3)])
   })
 }
 
 test "a change that's undone leaves behind only those who had learned it" {
   with_learned_show(() => {
     first = stored_drill()
-    expect remove(1, 3, "auto").status() == 200 and redraw(2, first).status() == 200
+    expect remove(1, bo, "auto").status() == 200 and redraw(2, first).status() == 200
     expect list() == listing(3, [])
-    expect record(admin(), 4, 2).status() == 204 and list() == listing(3, [(4, 2, 3)])
+    expect record(admin(), cy, 2).status() == 204 and list() == listing(3, [(cy, 2, 3)])
   })
 }
 
 test "a substitute is behind, and whoever they replaced isn't" {
   with_learned_show(() => {
-    expect substitute(1, 3, 6).status() == 200 and list() == listing(2, [(6, 0, 3)])
-    expect record(admin(), 6, 2).status() == 204 and list() == listing(2, [])
+    expect substitute(1, bo, ed).status() == 200 and list() == listing(2, [(ed, 0, 3)])
+    expect record(admin(), ed, 2).status() == 204 and list() == listing(2, [])
   })
 }
 
@@ -75,7 +78,7 @@ test "a renamed formation puts everyone behind by a new one and a dropped one" {
     var draft = stored_drill()
     draft.formations[2].name = "D"
     expect redraw(1, draft).status() == 200
-    expect list() == listing(2, [(2, 1, 2), (3, 1, 2), (4, 1, 2), (5, 1, 2)])
+    expect list() == listing(2, [(ann, 1, 2), (bo, 1, 2), (cy, 1, 2), (di, 1, 2)])
   })
 }
 
@@ -86,7 +89,7 @@ test "a dropped formation is enough to be behind, and a namesake gets no id ther
     draft.formations.remove(2)
     draft.marchers.reverse()
     expect redraw(1, draft).status() == 200
-    expect list() == listing(2, [(2, 1, 1), (3, 1, 1), (4, 1, 1), (5, 1, 1)])
+    expect list() == listing(2, [(ann, 1, 1), (bo, 1, 1), (cy, 1, 1), (di, 1, 1)])
   })
 }
 
@@ -98,39 +101,40 @@ fn recount_c(based_on: Int, counts: Counts) {
 
 test "those with no record stay behind by the whole drill, though a change is undone" {
   with_new_show(() => {
-    everyone = [(2, 0, 3), (3, 0, 3), (4, 0, 3), (5, 0, 3)]
+    everyone = [(ann, 0, 3), (bo, 0, 3), (cy, 0, 3), (di, 0, 3)]
     recount_c(1, 9)
     expect list() == listing(2, everyone)
 
-    cy = admin().get("/shows/1/sheets/4")
-    expect cy.int_at("since") == 1
-    expect [0, 1, 2].map(i => cy.json_at("positions.{i}.changes")) == ["[]", "[]", `["counts"]`]
+    cy_sheet = admin().get("/shows/1/sheets/{cy}")
+    expect cy_sheet.int_at("since") == 1
+    expect [0, 1, 2].map(i => cy_sheet.json_at("positions.{i}.changes"))
+      == ["[]", "[]", `["counts"]`]
 
     recount_c(2, 8)
     expect list() == listing(3, everyone)
-    expect record(admin(), 4, 3).status() == 204
-    expect list() == listing(3, [(2, 0, 3), (3, 0, 3), (5, 0, 3)])
+    expect record(admin(), cy, 3).status() == 204
+    expect list() == listing(3, [(ann, 0, 3), (bo, 0, 3), (di, 0, 3)])
   })
 }
 
 test "a reserve who is substituted in, out and in again is still behind" {
   with_learned_show(() => {
-    expect substitute(1, 3, 6).status() == 200 and list() == listing(2, [(6, 0, 3)])
-    expect add_reserve(3).status() == 204
-    expect substitute(2, 6, 3).status() == 200 and list() == listing(3, [])
-    expect add_reserve(6).status() == 204
-    expect substitute(3, 3, 6).status() == 200 and list() == listing(4, [(6, 0, 3)])
-    expect list(signed_in(6)) == list() and list(signed_in(4)) == listing(4, [])
+    expect substitute(1, bo, ed).status() == 200 and list() == listing(2, [(ed, 0, 3)])
+    expect add_reserve(bo).status() == 204
+    expect substitute(2, ed, bo).status() == 200 and list() == listing(3, [])
+    expect add_reserve(ed).status() == 204
+    expect substitute(3, bo, ed).status() == 200 and list() == listing(4, [(ed, 0, 3)])
+    expect list(signed_in(ed)) == list() and list(signed_in(cy)) == listing(4, [])
   })
 }
 
 test "those with no record aren't behind by a formation that's been dropped" {
   with_new_show(() => {
-    expect record(admin(), 4, 1).status() == 204
+    expect record(admin(), cy, 1).status() == 204
     var draft = stored_drill()
     draft.formations[2].name = "D"
     expect redraw(1, draft).status() == 200
-    expect list() == listing(2, [(2, 0, 3), (3, 0, 3), (4, 1, 2), (5, 0, 3)])
+    expect list() == listing(2, [(ann, 0, 3), (bo, 0, 3), (cy, 1, 2), (di, 0, 3)])
   })
 }
 
@@ -138,13 +142,13 @@ test "a list that races with a change and a record shows one moment" {
   with_learned_show(() => {
     replies = simulate(only: [], () => tasks.map_index(3, i => match i {
       0 => admin().get("/shows/1/behind")
-      1 => substitute(1, 3, 6)
-      else => record(admin(), 5, 0)
+      1 => substitute(1, bo, ed)
+      else => record(admin(), di, 0)
     }))
 
     expect replies.map(reply => reply.status()) == [200, 200, 204]
-    both = listing(2, [(5, 0, 3), (6, 0, 3)])
-    expect [listing(1, []), listing(1, [(5, 0, 3)]), listing(2, [(6, 0, 3)]), both].has(
+    both = listing(2, [(di, 0, 3), (ed, 0, 3)])
+    expect [listing(1, []), listing(1, [(di, 0, 3)]), listing(2, [(ed, 0, 3)]), both].has(
       replies[0].body
     )
     expect list() == both

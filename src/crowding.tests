@@ -1,9 +1,11 @@
-// Scenes of a slow change among other writes. Ann, Bo, Cy, Di, Ed and Flo are students 2 to 7.
+// Scenes of a slow change among other writes.
 import tasks
 import server/scenarios { Reply, set_peer }
 import ./helpers {
-  add_reserve, add_show, admin, parade, record, redraw, remove, substitute, with_parade,
+  add_after, add_reserve, add_show, admin, record, redraw, remove, remove_bo, substitute,
+  with_parade,
 }
+import ./samples { band, bo, ed, flo, parade }
 
 with scenarios
 
@@ -15,9 +17,9 @@ fn make(change: Change) -> Reply {
   match change {
     :store => add_show(slower)
     :redraw => redraw(1, slower)
-    :remove => remove(1, 3, "auto")
-    :substitute => substitute(1, 3, 6)
-    :add => admin().post("/shows/1/additions", `{"based_on":1,"student":6,"place":{"after":3}}`)
+    :remove => remove(1, bo, "auto")
+    :substitute => substitute(1, bo, ed)
+    :add => add_after(1, ed, bo)
   }
 }
 
@@ -25,15 +27,14 @@ fn make(change: Change) -> Reply {
 type Write = edit_other_show | add_show | add_account | issue_token | record | add_reserve
 
 fn send(write: Write, second: Int) -> Reply {
-  marcher = 2 + second % 4
+  marcher = band[second % 4]
   match write {
-    :edit_other_show =>
-      admin().post("/shows/{2 + second}/removals", `{"based_on":1,"student":3,"repair":"auto"}`)
+    :edit_other_show => admin().post("/shows/{2 + second}/removals", remove_bo)
     :add_show => add_show(parade())
     :add_account => admin().post("/accounts", `{"name":"Gil","role":"student"}`)
     :issue_token => admin().post("/accounts/{marcher}/token", "")
     :record => record(admin(), marcher, second % 2)
-    :add_reserve => add_reserve(7)
+    :add_reserve => add_reserve(flo)
   }
 }
 
@@ -44,7 +45,7 @@ test "a slow change isn't held back by a write each second, and nor is any of th
   set_time_limit(5m)
   (change, write) = (each(Change.all), each(Write.all))
   with_parade(() => {
-    expect add_reserve(6).status() == 204
+    expect add_reserve(ed).status() == 204
     for _ in 0..seconds { expect add_show(parade()).status() == 201 }
     set_peer("sql", :slow(300ms))
 

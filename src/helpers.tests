@@ -8,7 +8,7 @@ import server/test_db
 import ./database
 import ./drill { Drill, Formation, Spacing }
 import ./main
-import ./samples { ranks_then_pairs }
+import ./samples { ann, bo, cy, di, ed, names, parade, ranks_then_pairs, with_ids }
 
 pub const admin_token: Str = "the admin's token for tests"
 pub const server_settings: [Str] = ["ADMIN_TOKEN={admin_token}"]
@@ -38,14 +38,14 @@ pub fn with_show(formations: [Formation], scene: fn(), min_spacing: Spacing? = n
 
 pub fn with_new_show(scene: fn()) {
   with_show(ranks_then_pairs(), () => {
-    expect add_reserve(6).status() == 204
+    expect add_reserve(ed).status() == 204
     scene()
   })
 }
 
 pub fn with_learned_show(scene: fn()) {
   with_new_show(() => {
-    for id in 2..=5 { expect record(admin(), id, 1).status() == 204 }
+    for id in [ann, bo, cy, di] { expect record(admin(), id, 1).status() == 204 }
     scene()
   })
 }
@@ -67,23 +67,11 @@ pub fn signed_in(id: Int) -> TestClient {
   with_token("account {id}", admin().post("/accounts/{id}/token", "").text_at("token"))
 }
 
-const names: List<Text> = ["Ann", "Bo", "Cy", "Di", "Ed", "Flo"]
-
-// The admin's account is 1, so these are students 2 to 7.
 pub fn add_band() {
-  for name in names { _ = add_student(name) }
+  for id, name in names { expect add_student(name) == id }
 }
 
 // ## Requests
-
-// Students 2 to 5 step forward by 4 twice, and may go as far as 8 each time.
-pub fn parade() -> Drill {
-  var draft = samples.parade()
-  draft.marchers = [2, 3, 4, 5]
-  for edit formation in draft.formations { formation.lines[0].places = [2, 3, 4, 5] }
-  draft.formations[1].follows = samples.notes([(3, 2), (4, 3), (5, 4)])
-  draft
-}
 
 pub fn add_show(draft: Drill) -> Reply {
   admin().post("/shows", json.object().put("title", "Fall").put("drill", draft).finish())
@@ -107,6 +95,12 @@ pub fn substitute(based_on: Int, student: Int, reserve: Int) -> Reply {
   admin().post("/shows/1/substitutions", body.finish())
 }
 
+pub fn add_after(based_on: Int, student: Int, neighbor: Int) -> Reply {
+  body = json.object().put("based_on", based_on).put("student", student)
+  admin()
+    .post("/shows/1/additions", body.object("place", json.object().put("after", neighbor)).finish())
+}
+
 pub fn add_reserve(student: Int) -> Reply { admin().put("/shows/1/reserves/{student}", "") }
 
 pub fn record(client: TestClient, student: Int, revision: Int, show: Int = 1) -> Reply {
@@ -116,8 +110,8 @@ pub fn record(client: TestClient, student: Int, revision: Int, show: Int = 1) ->
   )
 }
 
-pub const remove_bo: Str = `{"based_on":1,"student":3,"repair":"auto"}`
-pub const ed_for_bo: Str = `{"based_on":1,"student":3,"reserve":6}`
+pub const remove_bo: Text = with_ids(`{"based_on":1,"student":$Bo,"repair":"auto"}`)
+pub const ed_for_bo: Text = with_ids(`{"based_on":1,"student":$Bo,"reserve":$Ed}`)
 
 pub fn as_preview(body: Str, value: Str = "true") -> Text { "\{\"preview\":{value},{body[1..]}" }
 
@@ -134,7 +128,7 @@ pub fn listing(revision: Int, entries: [(Int, Int, Int)]) -> Text {
   behind = entries.map(((student, since, formations)) => {
     json.object()
       .put("student", student)
-      .put("name", names[student - 2])
+      .put("name", names[student])
       .put("since", since)
       .put("formations", formations)
       .finish()

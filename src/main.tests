@@ -9,23 +9,26 @@ import server/scenarios {
   Reply, TestClient, anonymous, as_user, becomes_true, day, kill, start, wait,
 }
 import server/test_db
+import ./access { admin_id }
 import ./changes
 import ./drill { Drill }
 import ./helpers {
-  add_band, add_reserve, add_show, add_student, admin, admin_token, parade, places_in, redraw,
+  add_after, add_band, add_reserve, add_show, add_student, admin, admin_token, places_in, redraw,
   refusal_of, remove, server_settings, signed_in, stored_drill, substitute, with_parade,
   with_server, with_token,
 }
-import ./samples
+import ./samples {
+  ann, at, band, bo, cy, di, ed, flo, formation, gap, notes, parade, rank, with_ids,
+}
 
 with scenarios
 
 test "only staff hand out tokens, and a new token ends the last one" {
   with_server(() => {
-    ann = signed_in(add_student("Ann"))
-    expect ann.post("/accounts/2/token", "").status() == 403
-    expect admin().post("/accounts/2/token", "").status() == 201
-    expect ann.post("/accounts/2/token", "").status() == 401
+    as_ann = signed_in(add_student("Ann"))
+    expect as_ann.post("/accounts/{ann}/token", "").status() == 403
+    expect admin().post("/accounts/{ann}/token", "").status() == 201
+    expect as_ann.post("/accounts/{ann}/token", "").status() == 401
   })
 }
 
@@ -49,6 +52,7 @@ test "an upgrade ends a token that was stored for the admin, and no other" {
   })
 }
 
+// The admin's, a student's and another member of staff's.
 type AccountId = Int where 1 <= it <= 3
 type Replacements = List<AccountId> where it.size <= 6
 
@@ -112,8 +116,8 @@ test "a drill that breaks a rule is refused with its problems, and isn't saved" 
 
 test "only students march" {
   with_parade(() => {
-    id = each(1, 99)
-    solo = samples.formation("Solo", 0, [samples.rank(0, 0, [id])])
+    id = each(admin_id, 99)
+    solo = formation("Solo", 0, [rank(0, 0, [id])])
     refused = add_show(Drill { max_stride: 1, marchers: [id], formations: [solo] })
     expect refused.status() == 422 and refused.text_at("code") == "not_a_student"
   })
@@ -128,14 +132,15 @@ test "a change to an old revision is refused" {
 
 test "a removal repairs each formation in the way that's asked" {
   with_parade(() => {
-    body = `{"based_on":1,"student":3,"repair":"respace","except":{"Closer":"leave_gap"}}`
+    body =
+      with_ids(`{"based_on":1,"student":$Bo,"repair":"respace","except":{"Closer":"leave_gap"}}`)
     expect admin().post("/shows/1/removals", body).int_at("revision") == 2
-    expect places_in(0) == "[2,4,5]"
-      and places_in(1) == "[2,4,5]"
-      and places_in(2) == "[2,null,4,5]"
-    expect stored_drill().formations[1].follows == samples.notes([(4, 2), (5, 4)])
-    expect remove(2, 3, "respace").text_at("problems.0.fault.problem") == "not_marching"
-    expect remove(2, 2, "shrug").status() == 400
+    expect places_in(0) == "[{ann},{cy},{di}]"
+      and places_in(1) == "[{ann},{cy},{di}]"
+      and places_in(2) == "[{ann},null,{cy},{di}]"
+    expect stored_drill().formations[1].follows == notes([(cy, ann), (di, cy)])
+    expect remove(2, bo, "respace").text_at("problems.0.fault.problem") == "not_marching"
+    expect remove(2, ann, "shrug").status() == 400
   })
 }
 
@@ -144,7 +149,8 @@ test "a respacing that's refused changes nothing" {
     tight = Drill { ..parade(), max_stride: 0.5 }
     expect redraw(1, tight).status() == 200
 
-    body = `{"based_on":2,"student":2,"repair":"leave_gap","except":{"Ballad":"respace"}}`
+    body =
+      with_ids(`{"based_on":2,"student":$Ann,"repair":"leave_gap","except":{"Ballad":"respace"}}`)
     refused = admin().post("/shows/1/removals", body)
     expect refused.status() == 422 and refused.int_at("problems.size") == 4
     expect refused.text_at("problems.0.formation") == "Ballad"
@@ -155,16 +161,16 @@ test "a respacing that's refused changes nothing" {
 
 test "of several removals at once, one is made and the others are told that they're stale" {
   with_parade(() => {
-    statuses = tasks.map_index(4, i => remove(1, 2 + i, "respace").status())
+    statuses = tasks.map_index(4, i => remove(1, band[i], "respace").status())
     expect statuses.sorted() == [200, 409, 409, 409]
-    expect stored_drill().marchers == [2, 3, 4, 5].filter(id => statuses[id - 2] == 409)
+    expect stored_drill().marchers == [ann, bo, cy, di].filter(id => statuses[id - ann] == 409)
   })
 }
 
 test "a retry gets the first reply, even if that was lost" {
   with_parade(() => {
     arranger = admin().with_header("idempotency-key", "k")
-    body = `{"based_on":1,"student":3,"repair":"respace"}`
+    body = with_ids(`{"based_on":1,"student":$Bo,"repair":"respace"}`)
     _ = simulate(only: [:lost_reply], () => arranger.post("/shows/1/removals", body))
     expect arranger.post("/shows/1/removals", body).int_at("revision") == 2
     expect admin().get("/shows/1/revisions").int_at("items.size") == 2
@@ -173,16 +179,23 @@ test "a retry gets the first reply, even if that was lost" {
 
 // Returns all that staff can read of the first show, apart from the times of its revisions.
 fn whole_show() -> List<Text> {
-  paths: List<Text> = ["", "/reserves", "/sheets/2", "/sheets/3", "/sheets/4", "/sheets/5"]
+  paths: List<Text> = [
+    "",
+    "/reserves",
+    "/sheets/{ann}",
+    "/sheets/{bo}",
+    "/sheets/{cy}",
+    "/sheets/{di}",
+  ]
   paths.map(path => admin().get("/shows/1{path}").body)
 }
 
 // Makes a substitution under every kind of fault but those in `except`.
 fn expect_whole_or_nothing(except: [sim.FaultKind]) {
   with_parade(() => {
-    _ = add_reserve(6)
+    _ = add_reserve(ed)
     before = whole_show()
-    reply = simulate(except: except, () => substitute(1, 3, 6))
+    reply = simulate(except: except, () => substitute(1, bo, ed))
 
     // A write goes on after its client is cut off, for up to the route's limit of 2m.
     if reply.end is not :status(_) { wait(3m) }
@@ -190,14 +203,14 @@ fn expect_whole_or_nothing(except: [sim.FaultKind]) {
 
     if stored_drill() == parade() {
       expect reply.end is not :status(200) and whole_show() == before
-      expect admin().get("/shows/1/sheets/6").status() == 404
-      expect substitute(1, 3, 6).status() == 200
+      expect admin().get("/shows/1/sheets/{ed}").status() == 404
+      expect substitute(1, bo, ed).status() == 200
     }
 
-    expect [0, 1, 2].all(i => places_in(i) == "[2,6,4,5]")
+    expect [0, 1, 2].all(i => places_in(i) == "[{ann},{ed},{cy},{di}]")
     expect admin().get("/shows/1/revisions").int_at("items.size") == 2
     expect admin().get("/shows/1/reserves").json_at("reserves") == "[]"
-    expect [2, 3, 4, 5, 6].map(id => admin().get("/shows/1/sheets/{id}").int_at("revision"))
+    expect [ann, bo, cy, di, ed].map(id => admin().get("/shows/1/sheets/{id}").int_at("revision"))
       == [1, 2, 2, 1, 2]
   })
 }
@@ -217,60 +230,60 @@ test "a change is answered when the server is short of disk or memory" {
 
 test "a reserve is a student who isn't marching" {
   with_parade(() => {
-    expect [6, 6, 7, 2, 1, 99].map(id => add_reserve(id).status()) == [204, 204, 204, 409, 422, 422]
-    expect admin().delete("/shows/1/reserves/7").status() == 204
-    expect admin().delete("/shows/1/reserves/7").status() == 404
-    expect admin().get("/shows/1/reserves").json_at("reserves") == "[6]"
-    expect admin().put("/shows/2/reserves/6", "").status() == 404
+    expect [ed, ed, flo, ann, admin_id, 99].map(id => add_reserve(id).status())
+      == [204, 204, 204, 409, 422, 422]
+    expect admin().delete("/shows/1/reserves/{flo}").status() == 204
+    expect admin().delete("/shows/1/reserves/{flo}").status() == 404
+    expect admin().get("/shows/1/reserves").json_at("reserves") == "[{ed}]"
+    expect admin().put("/shows/2/reserves/{ed}", "").status() == 404
   })
 }
 
 test "a reserve can be substituted once, and whoever left isn't a reserve" {
   with_parade(() => {
-    expect substitute(1, 3, 6).text_at("problems.0.fault.problem") == "not_a_reserve"
-    _ = add_reserve(6)
-    expect substitute(1, 7, 6).text_at("problems.0.fault.problem") == "not_marching"
-    expect substitute(1, 3, 6).status() == 200 and places_in(2) == "[2,6,4,5]"
+    expect substitute(1, bo, ed).text_at("problems.0.fault.problem") == "not_a_reserve"
+    _ = add_reserve(ed)
+    expect substitute(1, flo, ed).text_at("problems.0.fault.problem") == "not_marching"
+    expect substitute(1, bo, ed).status() == 200 and places_in(2) == "[{ann},{ed},{cy},{di}]"
     expect admin().get("/shows/1/reserves").json_at("reserves") == "[]"
-    expect substitute(2, 4, 6).status() == 422 and substitute(2, 4, 3).status() == 422
+    expect substitute(2, cy, ed).status() == 422 and substitute(2, cy, bo).status() == 422
   })
 }
 
 test "a student who is made a reserve and a marcher at once ends up only marching" {
   with_parade(() => {
-    addition = `{"based_on":1,"student":6,"place":{"after":3}}`
     statuses = simulate(only: [], () => tasks.map_index(3, i => {
-      reply = if i == 1 { admin().post("/shows/1/additions", addition) } else { add_reserve(6) }
+      reply = if i == 1 { add_after(1, ed, bo) } else { add_reserve(ed) }
       reply.status()
     }))
 
     expect statuses[1] == 200 and [statuses[0], statuses[2]].all(status => status is 204 | 409)
-    expect stored_drill().marchers.has(6)
+    expect stored_drill().marchers.has(ed)
     expect admin().get("/shows/1/reserves").json_at("reserves") == "[]"
   })
 }
 
 test "a reserve who is substituted and released at once is only one of those" {
   with_parade(() => {
-    _ = add_reserve(6)
+    _ = add_reserve(ed)
     statuses = simulate(only: [], () => tasks.map_index(2, i => {
-      reply = if i == 0 { substitute(1, 3, 6) } else { admin().delete("/shows/1/reserves/6") }
+      reply = if i == 0 { substitute(1, bo, ed) } else { admin().delete("/shows/1/reserves/{ed}") }
       reply.status()
     }))
 
-    expect statuses == if stored_drill().marchers.has(6) { [200, 404] } else { [422, 204] }
+    expect statuses == if stored_drill().marchers.has(ed) { [200, 404] } else { [422, 204] }
     expect admin().get("/shows/1/reserves").json_at("reserves") == "[]"
   })
 }
 
 test "the database refuses a marching reserve, half a change, and any rewriting of the past" {
   with_parade(() => {
-    expect add_reserve(6).status() == 204 and redraw(1, parade()).status() == 200
-    expect refusal_of("insert into reserve values (1, 2)").contains("no_reserve_is_marching")
+    expect add_reserve(ed).status() == 204 and redraw(1, parade()).status() == 200
+    expect refusal_of("insert into reserve values (1, {ann})").contains("no_reserve_is_marching")
     expect refusal_of("""
       with moved as (update show set revision = 3)
       insert into revision (show_id, number, kind, made_by, drill)
-      values (1, 3, 'drawn', 1, jsonb_build_object('marchers', array[6]))
+      values (1, 3, 'drawn', 1, jsonb_build_object('marchers', array[{ed}::bigint]))
       """)
       .contains("no_reserve_is_marching")
     expect refusal_of("update show set revision = 1").contains("show_is_at_latest_revision")
@@ -284,60 +297,66 @@ test "the database refuses a marching reserve, half a change, and any rewriting 
 
 test "a student is added in a gap or beside a marcher, and stops being a reserve" {
   with_parade(() => {
-    _ = add_reserve(6)
-    _ = remove(1, 3, "leave_gap")
-    place = `"place":"only_gap","except":{"Ballad":{"gap_at":{"x":2,"y":4}},"Closer":{"after":4}}}`
-    expect admin().post("/shows/1/additions", `{"based_on":2,"student":1,` + place).text_at("code")
-      == "not_a_student"
-    expect admin().post("/shows/1/additions", `{"based_on":2,"student":6,` + place).status() == 200
-    expect [0, 1, 2].map(i => places_in(i)) == ["[2,6,4,5]", "[2,6,4,5]", "[2,4,6,5]"]
+    _ = add_reserve(ed)
+    _ = remove(1, bo, "leave_gap")
+    place = with_ids(
+      `"place":"only_gap","except":{"Ballad":{"gap_at":{"x":2,"y":4}},"Closer":{"after":$Cy}}}`
+    )
+    replies = [admin_id, ed].map(id => {
+      admin().post("/shows/1/additions", "\{\"based_on\":2,\"student\":{id},{place}")
+    })
+
+    expect replies[0].text_at("code") == "not_a_student" and replies[1].status() == 200
+    expect [0, 1, 2].map(i => places_in(i))
+      == ["[{ann},{ed},{cy},{di}]", "[{ann},{ed},{cy},{di}]", "[{ann},{cy},{ed},{di}]"]
     expect admin().get("/shows/1/reserves").json_at("reserves") == "[]"
   })
 }
 
 test "a sheet keeps its marks through later changes, and can be compared with any revision" {
   with_parade(() => {
-    cy = signed_in(4)
-    expect cy.get("/shows/1/sheets/4").json_at("positions.0.changes") == `["new"]`
-    expect remove(1, 3, "respace").json_at("revised_sheets") == "[3,4]"
-    expect remove(2, 5, "leave_gap").json_at("revised_sheets") == "[5]"
+    as_cy = signed_in(cy)
+    expect as_cy.get("/shows/1/sheets/{cy}").json_at("positions.0.changes") == `["new"]`
+    expect remove(1, bo, "respace").json_at("revised_sheets") == "[{bo},{cy}]"
+    expect remove(2, di, "leave_gap").json_at("revised_sheets") == "[{di}]"
 
-    revised = cy.get("/shows/1/sheets/4")
+    revised = as_cy.get("/shows/1/sheets/{cy}")
     expect revised.int_at("revision") == 2 and revised.int_at("since") == 1
     expect revised.json_at("positions.1.changes") == `["at","follows"]`
-    expect revised.json_at("positions.1.was.at") == json.encode(samples.at(4, 4))
-    expect revised.json_at("positions.1.now.at") == json.encode(samples.at(3, 4))
+    expect revised.json_at("positions.1.was.at") == json.encode(at(4, 4))
+    expect revised.json_at("positions.1.now.at") == json.encode(at(3, 4))
 
-    expect remove(3, 2, "leave_gap").json_at("revised_sheets") == "[2,4]"
+    expect remove(3, ann, "leave_gap").json_at("revised_sheets") == "[{ann},{cy}]"
     marks = ["", "?since=3", "?since=1", "?since=4"].map(
-      query => cy.get("/shows/1/sheets/4{query}").json_at("positions.1.changes")
+      query => as_cy.get("/shows/1/sheets/{cy}{query}").json_at("positions.1.changes")
     )
     expect marks == [`["at","follows"]`, `["follows"]`, `["at","follows"]`, "[]"]
-    expect cy.get("/shows/1/sheets/4?since=5").status() == 400
+    expect as_cy.get("/shows/1/sheets/{cy}?since=5").status() == 400
 
-    left = admin().get("/shows/1/sheets/3")
+    left = admin().get("/shows/1/sheets/{bo}")
     expect left.int_at("positions.size") == 0 and left.int_at("dropped.size") == 3
   })
 }
 
 test "a student reads only their own account, shows and sheet" {
   with_parade(() => {
-    (ann, ed) = (signed_in(2), signed_in(6))
-    expect ann.get("/accounts").json_at("items") == `[{"id":2,"name":"Ann","role":"student"}]`
-    expect ann.get("/shows").int_at("items.size") == 1
-      and ed.get("/shows").int_at("items.size") == 0
-    expect ann.get("/shows/1/sheets/2").status() == 200
-    expect ann.get("/shows/1/sheets/3").status() == 404
-    expect ed.get("/shows/1/sheets/2").status() == 404
-      and ed.get("/shows/1/sheets/6").status() == 404
-    expect ann.get("/shows/1").status() == 403
+    (as_ann, as_ed) = (signed_in(ann), signed_in(ed))
+    expect as_ann.get("/accounts").json_at("items")
+      == with_ids(`[{"id":$Ann,"name":"Ann","role":"student"}]`)
+    expect as_ann.get("/shows").int_at("items.size") == 1
+      and as_ed.get("/shows").int_at("items.size") == 0
+    expect as_ann.get("/shows/1/sheets/{ann}").status() == 200
+    expect as_ann.get("/shows/1/sheets/{bo}").status() == 404
+    expect as_ed.get("/shows/1/sheets/{ann}").status() == 404
+      and as_ed.get("/shows/1/sheets/{ed}").status() == 404
+    expect as_ann.get("/shows/1").status() == 403
   })
 }
 
 // Each student marches in a show of their own, whose cast the staff then change.
 fn set_up_student(name: Str) -> Customer {
   (id, partner, reserve) = (add_student(name), add_student("partner"), add_student("reserve"))
-  duet = samples.formation("{name}'s duet", 0, [samples.rank(0, 4, [id, partner])])
+  duet = formation("{name}'s duet", 0, [rank(0, 4, [id, partner])])
   draft = Drill { max_stride: 1, min_spacing: 1, marchers: [id, partner], formations: [duet] }
   body = json.object().put("title", "{name}'s show").put("drill", draft).finish()
   show = "/shows/{admin().post("/shows", body).int_at("show")}"
@@ -384,9 +403,10 @@ test "each route keeps students apart" {
 
 test "a printed sheet shows what each changed entry was" {
   with_parade(() => {
-    body = `{"based_on":1,"student":3,"repair":"leave_gap","except":{"Ballad":"respace"}}`
+    body =
+      with_ids(`{"based_on":1,"student":$Bo,"repair":"leave_gap","except":{"Ballad":"respace"}}`)
     _ = admin().post("/shows/1/removals", body)
-    expect signed_in(4).get("/shows/1/sheets/4/text").body == """
+    expect signed_in(cy).get("/shows/1/sheets/{cy}/text").body == """
       Fall: Cy, revision 2
       Since revision 1: * changed, + new, - dropped
 
@@ -397,19 +417,19 @@ test "a printed sheet shows what each changed entry was" {
 
       """
 
-    left = admin().get("/shows/1/sheets/3/text")
+    left = admin().get("/shows/1/sheets/{bo}/text")
     expect left.contains("No longer marching") and left.contains("-  3    Closer     dropped")
-    expect admin().get("/shows/1/sheets/2/text").contains("+  1    Opener")
-    expect signed_in(4).get("/shows/1/sheets/2/text").status() == 404
+    expect admin().get("/shows/1/sheets/{ann}/text").contains("+  1    Opener")
+    expect signed_in(cy).get("/shows/1/sheets/{ann}/text").status() == 404
   })
 }
 
 test "a formation's chart has its spots and its gaps" {
   with_parade(() => {
-    _ = remove(1, 3, "leave_gap")
+    _ = remove(1, bo, "leave_gap")
     chart = admin().get("/shows/1/formations/2")
     expect chart.text_at("name") == "Ballad" and chart.int_at("spots.size") == 3
-    expect chart.json_at("spots.1") == `{"student":4,"at":{"x":4.00,"y":4.00}}`
+    expect chart.json_at("spots.1") == with_ids(`{"student":$Cy,"at":{"x":4.00,"y":4.00}}`)
     expect chart.json_at("gaps") == `[{"x":2.00,"y":4.00}]`
     expect admin().get("/shows/1/formations/2?revision=1").json_at("gaps") == "[]"
     expect [0, 4].all(number => admin().get("/shows/1/formations/{number}").status() == 404)
@@ -420,37 +440,35 @@ test "an addition can name its gap in each of 200 formations, in any language" {
   with_server(() => {
     add_band()
     formations = List.filled_by(200, i => {
-      samples.formation("行".repeat(97) + i.zero_pad(3), 8, [samples.rank(100, 300, [2, 0, 0, 3])])
+      formation("行".repeat(97) + i.zero_pad(3), 8, [rank(100, 300, [ann, gap, gap, bo])])
     })
 
-    expect add_show(Drill { max_stride: 1, marchers: [2, 3], formations }).status() == 201
-    except = Map.of(formations, formation => {
-      (formation.name, changes.Placement.gap_at(samples.at(200, 100)))
-    })
+    expect add_show(Drill { max_stride: 1, marchers: [ann, bo], formations }).status() == 201
+    except =
+      Map.of(formations, formation => { (formation.name, changes.Placement.gap_at(at(200, 100))) })
 
-    body = json.object().put("based_on", 1).put("student", 4).put("place", "only_gap")
+    body = json.object().put("based_on", 1).put("student", cy).put("place", "only_gap")
     expect admin().post("/shows/1/additions", body.put("except", except).finish()).status() == 200
-    expect places_in(199) == "[2,null,4,3]"
+    expect places_in(199) == "[{ann},null,{cy},{bo}]"
   })
 }
 
 test "an addition can't make a drill that's too large to upload again" {
   with_server(() => {
     add_band()
-    gaps = List.filled(998, 0)
-    lines = [samples.rank(0, 6, [2, 3, 4]), samples.rank(2, 999, gaps), samples.rank(4, 999, gaps)]
-    formations = [samples.formation("Sparse", 0, lines)]
-    expect add_show(Drill { max_stride: 1, marchers: [2, 3, 4], formations }).status() == 201
+    gaps = List.filled(998, gap)
+    lines = [rank(0, 6, [ann, bo, cy]), rank(2, 999, gaps), rank(4, 999, gaps)]
+    formations = [formation("Sparse", 0, lines)]
+    expect add_show(Drill { max_stride: 1, marchers: [ann, bo, cy], formations }).status() == 201
 
     // That's 1,999 places, so there's room for one more.
-    additions = "/shows/1/additions"
-    expect admin().post(additions, `{"based_on":1,"student":5,"place":{"after":2}}`).status() == 200
-    refused = admin().post(additions, `{"based_on":2,"student":6,"place":{"after":2}}`)
+    expect add_after(1, di, ann).status() == 200
+    refused = add_after(2, ed, ann)
     expect redraw(admin().get("/shows/1").int_at("revision"), stored_drill()).status() == 200
     expect refused.json_at("problems")
       == `[{"formation":"Sparse","fault":{"problem":"too_many_places"}}]`
 
-    in_gap = `{"based_on":3,"student":6,"place":{"gap_at":{"x":0,"y":2}}}`
-    expect admin().post(additions, in_gap).status() == 200
+    in_gap = with_ids(`{"based_on":3,"student":$Ed,"place":{"gap_at":{"x":0,"y":2}}}`)
+    expect admin().post("/shows/1/additions", in_gap).status() == 200
   })
 }

@@ -1,16 +1,14 @@
-import ./samples { at }
-
-const names: Map<Student, Text> = Map.of_pairs([(1, "Ann"), (2, "Bo"), (3, "Cy")])
+import ./samples { ann, at, bo, cy, names }
 
 fn ballad() -> Position {
-  Position { number: 2, formation: "Ballad", at: at(2, 4), counts: 8, steps: 4, follows: 1 }
+  Position { number: 2, formation: "Ballad", at: at(2, 4), counts: 8, steps: 4, follows: ann }
 }
 
 // Returns the lines below the headings of Cy's sheet, with one space between words.
 fn printed_rows(earlier: [Position], current: [Position]) -> List<Text> {
   page = Sheet {
     title: "Fall",
-    student: 3,
+    student: cy,
     revision: 2,
     since: 1,
     positions: sheet.mark(earlier, current),
@@ -32,7 +30,7 @@ test "a printed row shows what each changed entry was, whichever of them change"
   (counts, music) = either<drill.Counts>((8, "8"), (16, "16 (was 8)"))
   (steps, travel) = either<Steps>((4, "4"), (0, "0 (was 4)"))
   (follows, leader) =
-    each<(Student?, Text)>((1, "Ann"), (2, "Bo (was Ann)"), (none, "nobody (was Ann)"))
+    each<(Student?, Text)>((ann, "Ann"), (bo, "Bo (was Ann)"), (none, "nobody (was Ann)"))
   now = Position { number, formation: "Ballad", at: point, counts, steps, follows }
   sign: Text = if now == ballad() { "" } else { "* " }
   expect printed_rows([ballad()], [now]) == ["{sign}{set} Ballad {spot} {music} {travel} {leader}"]

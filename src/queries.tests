@@ -1,4 +1,4 @@
-// Scenes of requests that have a query. Ann, Bo, Cy, Di, Ed and Flo are students 2 to 7.
+// Scenes of requests that have a query.
 import json
 import server/scenarios { anonymous, served_routes }
 import server/test_db
@@ -6,10 +6,11 @@ import ./helpers {
   admin, as_preview, ed_for_bo, listing, redrawing, remove_bo, signed_in, stored_drill, stored_rows,
   with_new_show,
 }
+import ./samples { ann, bo, cy, di, ed, flo, with_ids }
 
 with scenarios
 
-const add_ed: Str = `{"based_on":1,"student":6,"place":{"after":3}}`
+const add_ed: Text = with_ids(`{"based_on":1,"student":$Ed,"place":{"after":$Bo}}`)
 
 test "a change that has a query is refused, and told where `preview` goes" {
   with_new_show(() => {
@@ -26,37 +27,37 @@ test "a change that has a query is refused, and told where `preview` goes" {
     }
 
     expect admin().get("/shows/1").int_at("revision") == 1
-    expect admin().get("/shows/1/reserves").json_at("reserves") == "[6]"
+    expect admin().get("/shows/1/reserves").json_at("reserves") == "[{ed}]"
     expect admin().post("/shows/1/removals", as_preview(remove_bo)).status() == 200
   })
 }
 
 test "records, reserves and tokens take no query either, and a read ignores one" {
   with_new_show(() => {
-    expect admin().put("/shows/1/sheets/4/seen?preview=true", `{"revision":1}`).status() == 400
+    expect admin().put("/shows/1/sheets/{cy}/seen?preview=true", `{"revision":1}`).status() == 400
     expect admin().get("/shows/1/behind").body
-      == listing(1, [(2, 0, 3), (3, 0, 3), (4, 0, 3), (5, 0, 3)])
-    expect admin().delete("/shows/1/reserves/6?preview=true").status() == 400
-    expect admin().get("/shows/1/reserves").json_at("reserves") == "[6]"
+      == listing(1, [(ann, 0, 3), (bo, 0, 3), (cy, 0, 3), (di, 0, 3)])
+    expect admin().delete("/shows/1/reserves/{ed}?preview=true").status() == 400
+    expect admin().get("/shows/1/reserves").json_at("reserves") == "[{ed}]"
 
-    cy = signed_in(4)
-    expect admin().post("/accounts/4/token?x=1", "").status() == 400
-    expect cy.get("/shows/1/sheets/4?x=1").status() == 200
+    as_cy = signed_in(cy)
+    expect admin().post("/accounts/{cy}/token?x=1", "").status() == 400
+    expect as_cy.get("/shows/1/sheets/{cy}?x=1").status() == 200
     expect anonymous().post("/shows/1/removals?preview=true", remove_bo).status() == 401
-    expect cy.post("/shows/1/removals?preview=true", remove_bo).status() == 403
+    expect as_cy.post("/shows/1/removals?preview=true", remove_bo).status() == 403
   })
 }
 
 // Returns a path and a body with which staff can use the route. A new route has to be added here.
 fn working_request(method: Str, route: Str) -> (Text, Text) {
   student = match method {
-    "PUT" => if route.ends_with("/seen") { "4" } else { "7" }
-    else => "6"
+    "PUT" => if route.ends_with("/seen") { cy } else { flo }
+    else => ed
   }
 
   body: Text = match route {
     "/accounts" => `{"name":"Gil","role":"student"}`
-    "/accounts/:id/token" => return ("/accounts/5/token", "")
+    "/accounts/:id/token" => return ("/accounts/{di}/token", "")
     "/shows" => json.object().put("title", "Spring").put("drill", stored_drill()).finish()
     "/shows/:id/drill" => redrawing(1, stored_drill())
     "/shows/:id/removals" => remove_bo
@@ -67,7 +68,7 @@ fn working_request(method: Str, route: Str) -> (Text, Text) {
     else => panic("{method} {route} needs a request here")
   }
 
-  (route.replace(":id", "1").replace(":student", student), body)
+  (route.replace(":id", "1").replace(":student", "{student}"), body)
 }
 
 fn all_rows() -> List<List<List<Text?>>> {
@@ -94,11 +95,11 @@ test "no write that has a query changes anything, whoever sends it" (pairs: Pair
     .join("&")
 
   with_new_show(() => {
-    cy = signed_in(4)
+    as_cy = signed_in(cy)
     before = all_rows()
     for (method, route) in writes() {
       (path, body) = working_request(method, route)
-      expect [admin(), cy, anonymous()].map(
+      expect [admin(), as_cy, anonymous()].map(
         client => client.call(method, "{path}?{query}", body).status()
       ) == [400, if route.ends_with("/seen") { 400 } else { 403 }, 401]
     }

@@ -1,4 +1,4 @@
-import ./samples { at, notes, parade, rank }
+import ./samples { ann, at, bo, cy, di, ed, gap, notes, parade, rank }
 
 fn faults_in_ballad(change: fn(edit Formation)) -> List<Fault> {
   var draft = parade()
@@ -12,30 +12,30 @@ expect approve(parade()).drill == parade()
 
 test "every marcher needs exactly one spot, and nobody else may have one" {
   expect faults_in_ballad(ballad => ballad.lines[0].places[1] = none)
-    == [:no_spot(Who { student: 2 })]
-  expect faults_in_ballad(ballad => ballad.lines.push(rank(5, 0, [2])))
-    == [:two_spots(Who { student: 2 })]
-  expect faults_in_ballad(ballad => ballad.lines.push(rank(5, 0, [9])))
-    == [:not_marching(Who { student: 9 })]
+    == [:no_spot(Who { student: bo })]
+  expect faults_in_ballad(ballad => ballad.lines.push(rank(5, 0, [bo])))
+    == [:two_spots(Who { student: bo })]
+  expect faults_in_ballad(ballad => ballad.lines.push(rank(5, 0, [ed])))
+    == [:not_marching(Who { student: ed })]
 }
 
 test "lines may cross at a gap, but not at a marcher" {
-  expect faults_in_ballad(ballad => ballad.lines.push(rank(4, 0, [0]))) == []
-  expect faults_in_ballad(ballad => ballad.lines = [rank(4, 6, [1, 2]), rank(4, 4, [3, 4])])
+  expect faults_in_ballad(ballad => ballad.lines.push(rank(4, 0, [gap]))) == []
+  expect faults_in_ballad(ballad => ballad.lines = [rank(4, 6, [ann, bo]), rank(4, 4, [cy, di])])
     == [:shared_spot(at(0, 4))]
 }
 
 test "a line can be too short to give each marcher a grid point" {
-  expect faults_in_ballad(ballad => ballad.lines = [rank(4, 0.5, [1, 2, 3, 4])])
+  expect faults_in_ballad(ballad => ballad.lines = [rank(4, 0.5, [ann, bo, cy, di])])
     == [:shared_spot(at(0.25, 4))]
 }
 
 test "a note names two different marchers, and a ring of followers is allowed" {
-  expect faults_in_ballad(ballad => ballad.follows += notes([(1, 4)])) == []
-  expect faults_in_ballad(ballad => ballad.follows += notes([(4, 1)]))
-    == [:two_leaders(Who { student: 4 })]
+  expect faults_in_ballad(ballad => ballad.follows += notes([(ann, di)])) == []
+  expect faults_in_ballad(ballad => ballad.follows += notes([(di, ann)]))
+    == [:two_leaders(Who { student: di })]
 
-  bad = notes([each((1, 1), (1, 9), (9, 1))])
+  bad = notes([each((ann, ann), (ann, ed), (ed, ann))])
   expect faults_in_ballad(ballad => ballad.follows += bad) == [:bad_note(bad[0])]
 }
 
@@ -49,15 +49,15 @@ test "a move may reach the stride limit, but not pass it" {
   })
 
   expect faults.last()
-    == :too_far(Move { student: 4, from: at(6, 0), to: at(6.25, 4), steps: 4.01, allowed: 4 })
+    == :too_far(Move { student: di, from: at(6, 0), to: at(6.25, 4), steps: 4.01, allowed: 4 })
 }
 
 test "marchers and formations' names aren't repeated" {
   var draft = parade()
-  draft.marchers.push(4)
+  draft.marchers.push(di)
   draft.formations[2].name = "Opener"
   expect find_problems(draft) == [
-    Problem { formation: none, fault: :listed_twice(Who { student: 4 }) },
+    Problem { formation: none, fault: :listed_twice(Who { student: di }) },
     Problem { formation: "Opener", fault: :name_used_twice },
   ]
   expect approve(draft) fails Refusal { .. }
@@ -74,13 +74,13 @@ fn faults_when_spaced(
 }
 
 test "gaps need no room, and a shared spot or a second spot isn't also too close" {
-  expect faults_when_spaced(1, [1, 2], [rank(0, 1, [1, 0, 0, 0, 2])]) == []
-  expect faults_when_spaced(1, [1, 2], [rank(0, 0, [1, 2])]) == [:shared_spot(at(0, 0))]
-  expect faults_when_spaced(1, [1, 2], [rank(0, 0.5, [2, 1, 2])])
-    == [:two_spots(Who { student: 2 }), :too_close(Pair { students: [1, 2] })]
+  expect faults_when_spaced(1, [ann, bo], [rank(0, 1, [ann, gap, gap, gap, bo])]) == []
+  expect faults_when_spaced(1, [ann, bo], [rank(0, 0, [ann, bo])]) == [:shared_spot(at(0, 0))]
+  expect faults_when_spaced(1, [ann, bo], [rank(0, 0.5, [bo, ann, bo])])
+    == [:two_spots(Who { student: bo }), :too_close(Pair { students: [ann, bo] })]
 }
 
 test "a crowd gets the usual hundred problems" {
-  band = List.filled_by(40, i => i + 1)
-  expect faults_when_spaced(10, band, [rank(0, 9.75, band)]).size == 100
+  crowd = List.filled_by(40, i => i + 1)
+  expect faults_when_spaced(10, crowd, [rank(0, 9.75, crowd)]).size == 100
 }

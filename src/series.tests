@@ -6,16 +6,17 @@ import ./changes { Addition, Placement, Removal, Repair, Substitution }
 import ./drill { Drill, Student }
 import ./field
 import ./helpers {
-  add_band, add_show, admin, as_preview, listing, parade, record, redraw, redrawing, remove,
-  signed_in, stored_rows, substitute, with_server,
+  add_band, add_show, admin, as_preview, listing, record, redrawing, signed_in, stored_rows,
+  with_server,
 }
 import ./planning { AskedAddition, AskedRemoval }
 import ./rules
+import ./samples { ann, band, bo, cy, di, ed, flo, parade }
 import ./sheet { Change, Marked, Moved, Position, Sheet }
 
 with scenarios
 
-type Id = Int where 2 <= it <= 7
+type Id = Int where ann <= it <= flo
 type Index = Int where 0 <= it <= 2
 
 type Action =
@@ -174,7 +175,7 @@ fn Show.expect_rest_are_ready(self, list: Reply) {
 // Staff get everyone's entry, and a student who has a sheet gets only their own.
 fn Show.expect_lists(self, students: Map<Student, TestClient>) {
   path = "/shows/{@id}/behind"
-  entries = [2, 3, 4, 5, 6, 7].filter_map(student => @behind(student))
+  entries = band.filter_map(student => @behind(student))
   whole = admin().get(path)
   @expect_rest_are_ready(whole)
   expect whole.body == listing(@drills.size, entries)
@@ -221,7 +222,7 @@ fn Show.previewed(self, body: Str, send: fn(Str) -> Reply) -> Reply {
 
 // Returns those whose sheets the latest revision marks with a new or different spot.
 fn Show.moved(self) -> List<Moved> {
-  [2, 3, 4, 5, 6, 7].filter_map(student => {
+  band.filter_map(student => {
     page = try @sheet(student, @drills.size - 1)
     formations = page.positions.count(row => row.changes.has(:new) or row.changes.has(:at))
     if formations == 0 { none } else { Moved { student, formations } }
@@ -242,7 +243,7 @@ fn Show.follow(edit self, reply: Reply, change: fn(edit Drill) fails rules.Refus
 
   @drills.push(sound.drill)
   @reserves.retain(id => not sound.drill.marchers.has(id))
-  revised = [2, 3, 4, 5, 6, 7].filter(id => @last_change(id) == @drills.size)
+  revised = band.filter(id => @last_change(id) == @drills.size)
   expect reply.int_at("revision") == @drills.size
   expect reply.json_at("revised_sheets") == json.encode(revised)
 }
@@ -328,7 +329,7 @@ fn Show.act(edit self, action: Action, students: Map<Student, TestClient>) {
 // Returns the shows as they end up.
 fn compare(actions: [(Action, Bool)]) -> List<Show> {
   add_band()
-  students = Map.of([2, 3, 4, 5, 6, 7], id => (id, signed_in(id)))
+  students = Map.of(band, id => (id, signed_in(id)))
   var shows =
     List.filled_by(2, _ => Show { id: add_show(parade()).int_at("show"), drills: [parade()] })
   for (action, is_second) in actions {
@@ -371,36 +372,36 @@ test "sheets and reserves follow from the revisions, after any series of changes
 // Drawn series are short, and many of their changes are refused. All of these are made.
 test "sheets and reserves follow from the revisions, through a whole season" {
   season: List<Action> = [
-    :reserve(6),
-    :reserve(7),
-    :substitute(3, 6),
-    :record(6, 6, 2),
-    :record(3, none, 2),
-    :remove(4, :leave_gap, :leave_gap),
-    :add(7, none),
+    :reserve(ed),
+    :reserve(flo),
+    :substitute(bo, ed),
+    :record(ed, ed, 2),
+    :record(bo, none, 2),
+    :remove(cy, :leave_gap, :leave_gap),
+    :add(flo, none),
     :redraw(:recount(0)),
     :redraw(:recount(0)),
     :redraw(:swap(0, 1)),
-    :record(5, 5, 7),
-    :record(2, none, 0),
+    :record(di, di, 7),
+    :record(ann, none, 0),
     :redraw(:rename(2)),
-    :remove(2, :respace, :leave_gap),
+    :remove(ann, :respace, :leave_gap),
     :restart,
-    :add(3, 7),
-    :record(5, none, 4),
-    :reserve(4),
-    :reserve(2),
-    :release(2),
+    :add(bo, flo),
+    :record(di, none, 4),
+    :reserve(cy),
+    :reserve(ann),
+    :release(ann),
     :redraw(:go_back(0)),
     :redraw(:go_back(0)),
-    :remove(5, :respace, :respace),
+    :remove(di, :respace, :respace),
   ]
   with_server(() => {
     shows = compare(
       [
-        (Action.reserve(6), true),
-        (Action.record(5, 5, 0), true),
-        (Action.remove(2, :respace, :respace), true),
+        (Action.reserve(ed), true),
+        (Action.record(di, di, 0), true),
+        (Action.remove(ann, :respace, :respace), true),
       ] + season.map(action => (action, false))
     )
     expect shows.map(show => show.drills.size) == [13, 2]
@@ -409,13 +410,13 @@ test "sheets and reserves follow from the revisions, through a whole season" {
 
 test "sheets and reserves follow from the revisions, when the service chooses" {
   season: List<Action> = [
-    :reserve(6),
-    :remove(2, :leave_gap, :leave_gap),
-    :remove(5, :leave_gap, :leave_gap),
-    :add_near(6, 4),
-    :remove_auto(3),
-    :remove_auto(4),
-    :add_near(2, 6),
+    :reserve(ed),
+    :remove(ann, :leave_gap, :leave_gap),
+    :remove(di, :leave_gap, :leave_gap),
+    :add_near(ed, cy),
+    :remove_auto(bo),
+    :remove_auto(cy),
+    :add_near(ann, ed),
   ]
   with_server(() => {
     expect compare(season.map(action => (action, false)))[0].drills.size == 7
@@ -424,21 +425,21 @@ test "sheets and reserves follow from the revisions, when the service chooses" {
 
 test "a change that's undone is marked only if a revision that had it was recorded" {
   with_server(() => {
-    season: List<Action> = [:redraw(:recount(1)), :redraw(:go_back(0)), :record(3, 3, 2)]
+    season: List<Action> = [:redraw(:recount(1)), :redraw(:go_back(0)), :record(bo, bo, 2)]
     _ = compare(season.map(action => (action, false)))
-    expect [2, 3].map(id => admin().get("/shows/1/sheets/{id}").json_at("positions.1.changes"))
+    expect [ann, bo].map(id => admin().get("/shows/1/sheets/{id}").json_at("positions.1.changes"))
       == ["[]", `["counts"]`]
   })
 }
 
 test "a student can't alter another's record, whoever they are" {
-  by = each<Id>(2, 3, 6, 7)  // a marcher, a leaver, a reserve and an outsider
+  by = each<Id>(ann, bo, ed, flo)  // a marcher, a leaver, a reserve and an outsider
   season: List<Action> = [
-    :remove(3, :respace, :respace),
-    :reserve(6),
-    :record(4, by, 2),
-    :record(4, 4, 0),
-    :record(4, by, 1),
+    :remove(bo, :respace, :respace),
+    :reserve(ed),
+    :record(cy, by, 2),
+    :record(cy, cy, 0),
+    :record(cy, by, 1),
   ]
   with_server(() => _ = compare(season.map(action => (action, false))))
 }

@@ -1,6 +1,6 @@
 import ./changes { Removal }
 import ./drill { Drill }
-import ./samples { at, parade }
+import ./samples { ann, at, bo, cy, di, parade }
 
 fn sheet_of(student: Student, draft: Drill) -> List<Position> {
   positions(rules.approve(draft)).get(student) else []
@@ -11,9 +11,9 @@ fn changes_for(student: Student, draft: Drill) -> List<List<Change>> {
 }
 
 test "a sheet has a position for each formation" {
-  expect sheet_of(2, parade()) == [
+  expect sheet_of(bo, parade()) == [
     Position { number: 1, formation: "Opener", at: at(2, 0), counts: 0, steps: 0, follows: none },
-    Position { number: 2, formation: "Ballad", at: at(2, 4), counts: 8, steps: 4, follows: 1 },
+    Position { number: 2, formation: "Ballad", at: at(2, 4), counts: 8, steps: 4, follows: ann },
     Position { number: 3, formation: "Closer", at: at(2, 8), counts: 8, steps: 4, follows: none },
   ]
 }
@@ -21,12 +21,12 @@ test "a sheet has a position for each formation" {
 test "a respaced spot is marked, and so is the longer move that leaves it" {
   var draft = parade()
   except: Map<Name, changes.Repair> = Map.of_pairs([("Ballad", :respace)])
-  changes.remove(edit draft, Removal { student: 2, repair: :leave_gap, except })
-  expect changes_for(3, draft) == [[], [:at, :steps, :follows], [:steps]]
-  expect changes_for(4, draft) == [[], [], []]
-  expect mark(sheet_of(3, parade()), sheet_of(3, draft)).map(marked => marked.was?.at)
+  changes.remove(edit draft, Removal { student: bo, repair: :leave_gap, except })
+  expect changes_for(cy, draft) == [[], [:at, :steps, :follows], [:steps]]
+  expect changes_for(di, draft) == [[], [], []]
+  expect mark(sheet_of(cy, parade()), sheet_of(cy, draft)).map(marked => marked.was?.at)
     == [none, at(4, 4), at(4, 8)]
-  expect dropped(sheet_of(2, parade()), sheet_of(2, draft)).size == 3
+  expect dropped(sheet_of(bo, parade()), sheet_of(bo, draft)).size == 3
 }
 
 test "formations are matched by name" {
@@ -34,7 +34,7 @@ test "formations are matched by name" {
   draft.formations.remove(0)
   draft.formations[0].counts = 0
   draft.formations[1].name = "Finale"
-  expect changes_for(1, draft) == [[:number, :counts, :steps], [:new]]
-  expect dropped(sheet_of(1, parade()), sheet_of(1, draft)).map(was => was.formation)
+  expect changes_for(ann, draft) == [[:number, :counts, :steps], [:new]]
+  expect dropped(sheet_of(ann, parade()), sheet_of(ann, draft)).map(was => was.formation)
     == ["Opener", "Closer"]
 }

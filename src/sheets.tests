@@ -1,5 +1,4 @@
-// Scenes of what a student's sheet says. The band's Ann, Bo, Cy, Di, Ed and Flo are students 2
-// to 7.
+// Scenes of what a student's sheet says.
 import json
 import tasks
 import server/scenarios { TestClient, anonymous, kill, start }
@@ -9,7 +8,7 @@ import ./helpers {
   add_band, add_reserve, add_show, add_student, admin, record, remove, signed_in, substitute,
   with_server,
 }
-import ./samples { formation, notes, rank }
+import ./samples { ann, band, bo, cy, di, ed, flo, formation, notes, rank }
 
 with scenarios
 
@@ -18,15 +17,16 @@ fn after_two_changes(scene: fn(TestClient)) {
   with_server(() => {
     add_band()
     opener = Formation {
-      ..formation("Opener", 0, [rank(0, 6, [2, 3, 4, 5])]),
-      follows: notes([(4, 5)]),
+      ..formation("Opener", 0, [rank(0, 6, [ann, bo, cy, di])]),
+      follows: notes([(cy, di)]),
     }
 
-    expect add_show(Drill { max_stride: 1, marchers: [2, 3, 4, 5], formations: [opener] }).status()
+    expect add_show(Drill { max_stride: 1, marchers: [ann, bo, cy, di], formations: [opener] })
+        .status()
       == 201
-    expect add_reserve(6).status() == 204
-    expect remove(1, 3, "respace").status() == 200 and substitute(2, 5, 6).status() == 200
-    scene(signed_in(4))
+    expect add_reserve(ed).status() == 204
+    expect remove(1, bo, "respace").status() == 200 and substitute(2, di, ed).status() == 200
+    scene(signed_in(cy))
   })
 }
 
@@ -37,91 +37,93 @@ fn marks(client: TestClient, path: Str) -> (Int, Text) {
 }
 
 test "a second change leaves the first one marked" {
-  after_two_changes(cy => {
-    expect marks(cy, "/shows/1/sheets/4") == (1, `["at","follows"]`)
-    printed = cy.get("/shows/1/sheets/4/text").body
+  after_two_changes(as_cy => {
+    expect marks(as_cy, "/shows/1/sheets/{cy}") == (1, `["at","follows"]`)
+    printed = as_cy.get("/shows/1/sheets/{cy}/text").body
     expect printed.contains("3, 0 (was 4, 0)") and printed.contains("Ed (was Di)")
-    expect marks(admin(), "/shows/1/sheets/6") == (2, `["new"]`)
+    expect marks(admin(), "/shows/1/sheets/{ed}") == (2, `["new"]`)
   })
 }
 
 test "a sheet is compared with the last revision that was recorded, even a lower one" {
-  after_two_changes(cy => {
-    expect record(cy, 4, 2).status() == 204
-    expect marks(cy, "/shows/1/sheets/4") == (2, `["follows"]`)
-    printed = cy.get("/shows/1/sheets/4/text").body
+  after_two_changes(as_cy => {
+    expect record(as_cy, cy, 2).status() == 204
+    expect marks(as_cy, "/shows/1/sheets/{cy}") == (2, `["follows"]`)
+    printed = as_cy.get("/shows/1/sheets/{cy}/text").body
     expect printed.contains("Since revision 2") and not printed.contains("(was 4, 0)")
 
-    expect record(admin(), 4, 3).status() == 204
+    expect record(admin(), cy, 3).status() == 204
     kill()
     start([])
-    expect marks(cy, "/shows/1/sheets/4?since=1") == (1, `["at","follows"]`)
-    expect marks(cy, "/shows/1/sheets/4") == (3, "[]")
+    expect marks(as_cy, "/shows/1/sheets/{cy}?since=1") == (1, `["at","follows"]`)
+    expect marks(as_cy, "/shows/1/sheets/{cy}") == (3, "[]")
 
-    expect record(cy, 4, 1).status() == 204
-    expect marks(cy, "/shows/1/sheets/4") == (1, `["at","follows"]`)
-    expect record(cy, 4, 0).status() == 204 and marks(cy, "/shows/1/sheets/4") == (0, `["new"]`)
+    expect record(as_cy, cy, 1).status() == 204
+    expect marks(as_cy, "/shows/1/sheets/{cy}") == (1, `["at","follows"]`)
+    expect record(as_cy, cy, 0).status() == 204
+      and marks(as_cy, "/shows/1/sheets/{cy}") == (0, `["new"]`)
     expect admin().get("/shows/1").int_at("revision") == 3
   })
 }
 
 test "a record needs a sheet that the caller can read, and then a revision of that show" {
-  after_two_changes(cy => {
-    ann = signed_in(2)
+  after_two_changes(as_cy => {
+    as_ann = signed_in(ann)
     for revision in [3, 4, -1] {
-      expect record(ann, 4, revision).status() == 404
-      expect record(admin(), 7, revision).status() == 404
-      expect record(cy, 4, revision, show: 2).status() == 404
+      expect record(as_ann, cy, revision).status() == 404
+      expect record(admin(), flo, revision).status() == 404
+      expect record(as_cy, cy, revision, show: 2).status() == 404
     }
 
     for value in ["4", "-1", "1.5", `"2"`, "null", "99999999999999999999"] {
-      expect cy.put("/shows/1/sheets/4/seen", "\{\"revision\":{value}\}").status() == 400
+      expect as_cy.put("/shows/1/sheets/{cy}/seen", "\{\"revision\":{value}\}").status() == 400
     }
 
-    expect cy.put("/shows/1/sheets/4/seen", `{}`).status() == 400
-    expect record(anonymous(), 4, 3).status() == 401
-    expect marks(cy, "/shows/1/sheets/4") == (1, `["at","follows"]`)
+    expect as_cy.put("/shows/1/sheets/{cy}/seen", `{}`).status() == 400
+    expect record(anonymous(), cy, 3).status() == 401
+    expect marks(as_cy, "/shows/1/sheets/{cy}") == (1, `["at","follows"]`)
     expect test_db.rows("select revision from seen").is_empty()
   })
 }
 
 test "records that are made at once with a change are kept, and leave that change marked" {
-  after_two_changes(cy => {
+  after_two_changes(as_cy => {
     statuses = simulate(only: [], () => tasks.map_index(4, i => match i {
-      0 => record(cy, 4, 2).status()
-      1 => record(admin(), 4, 3).status()
-      2 => record(admin(), 6, 3).status()
-      else => remove(3, 2, "respace").status()
+      0 => record(as_cy, cy, 2).status()
+      1 => record(admin(), cy, 3).status()
+      2 => record(admin(), ed, 3).status()
+      else => remove(3, ann, "respace").status()
     }))
 
     expect statuses == [204, 204, 204, 200]
-    expect marks(cy, "/shows/1/sheets/4") is (2, `["at","follows"]`) | (3, `["at"]`)
-    expect marks(admin(), "/shows/1/sheets/6") == (3, "[]")
+    expect marks(as_cy, "/shows/1/sheets/{cy}") is (2, `["at","follows"]`) | (3, `["at"]`)
+    expect marks(admin(), "/shows/1/sheets/{ed}") == (3, "[]")
   })
 }
 
-// Student 4 follows 3, who follows 2. Then 3 leaves.
+// Cy follows Bo, who follows Ann, and then Bo leaves. Each test gives those three accounts names of
+// its own.
 fn change_leader() {
   opener = Formation {
-    ..formation("Opener", 0, [rank(0, 4, [2, 3, 4])]),
-    follows: notes([(3, 2), (4, 3)]),
+    ..formation("Opener", 0, [rank(0, 4, [ann, bo, cy])]),
+    follows: notes([(bo, ann), (cy, bo)]),
   }
 
-  expect add_show(Drill { max_stride: 1, marchers: [2, 3, 4], formations: [opener] }).status()
+  expect add_show(Drill { max_stride: 1, marchers: [ann, bo, cy], formations: [opener] }).status()
     == 201
-  expect remove(1, 3, "leave_gap").status() == 200
+  expect remove(1, bo, "leave_gap").status() == 200
 }
 
 test "a printed sheet tells namesakes apart by their ids" {
   with_server(() => {
     for name in ["Alex", "Alex", "Cy"] { _ = add_student(name) }
     change_leader()
-    printed = signed_in(4).get("/shows/1/sheets/4/text").body
+    printed = signed_in(cy).get("/shows/1/sheets/{cy}/text").body
     expect printed.starts_with("Fall: Cy, revision 2\n")
-      and printed.contains("Alex #2 (was Alex #3)")
-    expect signed_in(2)
-      .get("/shows/1/sheets/2/text").body
-      .starts_with("Fall: Alex #2, revision 1\n")
+      and printed.contains("Alex #{ann} (was Alex #{bo})")
+    expect signed_in(ann)
+      .get("/shows/1/sheets/{ann}/text").body
+      .starts_with("Fall: Alex #{ann}, revision 1\n")
   })
 }
 
@@ -151,15 +153,15 @@ test "a name is printed with its id exactly when another student has it" (
       if is_student { students.push(outsider) }
     }
 
-    names = List.filled_by(3, i => {
+    printed_names = List.filled_by(3, i => {
       is_shared = students.count(other => other == cast[i]) > 1
-      cast[i].name_as_typed + if is_shared { " #{i + 2}" } else { "" }
+      cast[i].name_as_typed + if is_shared { " #{band[i]}" } else { "" }
     })
 
-    sheets = [2, 3, 4].map(id => signed_in(id).get("/shows/1/sheets/{id}/text").body)
+    sheets = [ann, bo, cy].map(id => signed_in(id).get("/shows/1/sheets/{id}/text").body)
     on_top = sheets.map(printed => copy printed.cut(',').0)
     expect Set.of(on_top).size == 3  // Nobody can be handed another's sheet by its name.
-    expect on_top == names.map(name => "Fall: {name}")
-    expect sheets[2].ends_with("  {names[0]} (was {names[1]})\n")
+    expect on_top == printed_names.map(name => "Fall: {name}")
+    expect sheets[2].ends_with("  {printed_names[0]} (was {printed_names[1]})\n")
   })
 }
