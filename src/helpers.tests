@@ -1,7 +1,6 @@
 // What the scenes share. They run the real server beside an empty database, on a simulated network
 // and clock.
 import json
-import sql
 import server/db { Schema }
 import server/scenarios { Reply, TestClient, as_user }
 import server/test_db
@@ -146,13 +145,4 @@ pub fn stored_rows() -> List<List<List<Text?>>> {
     test_db.rows("select * from reserve order by 1, 2"),
     test_db.rows("select * from seen order by 1, 2"),
   ]
-}
-
-// Sends a statement straight to the database, and returns why it was refused.
-pub fn refusal_of(statement: sql.Statement) -> Text {
-  with db.Pool = db.new_pool(), db.Db = test_db.of_scene() {
-    db.transaction(tx => tx.execute(statement)) catch refusal { return "{refusal}" }
-  }
-
-  "it was saved"
 }

@@ -1,5 +1,6 @@
 // Compares what the service chooses with making every choice outright, and ranking the finished
-// drills by the ticket's words. The shows are small and tight, so that many choices break a rule.
+// drills by the preferences that README.md gives. The shows are small and tight, so that many
+// choices break a rule.
 import random { Rng }
 import ./drill { Line, Spacing }
 import ./field { Point, Steps }

@@ -6,9 +6,9 @@ import server/test_db
 import ./drill { Drill, Formation }
 import ./helpers {
   add_band, add_reserve, add_show, add_student, admin, record, remove, signed_in, substitute,
-  with_server,
+  with_parade, with_server,
 }
-import ./samples { ann, band, bo, cy, di, ed, flo, formation, notes, rank }
+import ./samples { ann, at, band, bo, cy, di, ed, flo, formation, notes, rank, with_ids }
 
 with scenarios
 
@@ -34,6 +34,31 @@ fn after_two_changes(scene: fn(TestClient)) {
 fn marks(client: TestClient, path: Str) -> (Int, Text) {
   reply = client.get(path)
   (reply.int_at("since"), reply.json_at("positions.0.changes"))
+}
+
+test "a sheet keeps its marks through later changes, and can be compared with any revision" {
+  with_parade(() => {
+    as_cy = signed_in(cy)
+    expect as_cy.get("/shows/1/sheets/{cy}").json_at("positions.0.changes") == `["new"]`
+    expect remove(1, bo, "respace").json_at("revised_sheets") == "[{bo},{cy}]"
+    expect remove(2, di, "leave_gap").json_at("revised_sheets") == "[{di}]"
+
+    revised = as_cy.get("/shows/1/sheets/{cy}")
+    expect revised.int_at("revision") == 2 and revised.int_at("since") == 1
+    expect revised.json_at("positions.1.changes") == `["at","follows"]`
+    expect revised.json_at("positions.1.was.at") == json.encode(at(4, 4))
+    expect revised.json_at("positions.1.now.at") == json.encode(at(3, 4))
+
+    expect remove(3, ann, "leave_gap").json_at("revised_sheets") == "[{ann},{cy}]"
+    marks = ["", "?since=3", "?since=1", "?since=4"].map(
+      query => as_cy.get("/shows/1/sheets/{cy}{query}").json_at("positions.1.changes")
+    )
+    expect marks == [`["at","follows"]`, `["follows"]`, `["at","follows"]`, "[]"]
+    expect as_cy.get("/shows/1/sheets/{cy}?since=5").status() == 400
+
+    left = admin().get("/shows/1/sheets/{bo}")
+    expect left.int_at("positions.size") == 0 and left.int_at("dropped.size") == 3
+  })
 }
 
 test "a second change leaves the first one marked" {
@@ -98,6 +123,29 @@ test "records that are made at once with a change are kept, and leave that chang
     expect statuses == [204, 204, 204, 200]
     expect marks(as_cy, "/shows/1/sheets/{cy}") is (2, `["at","follows"]`) | (3, `["at"]`)
     expect marks(admin(), "/shows/1/sheets/{ed}") == (3, "[]")
+  })
+}
+
+test "a printed sheet shows what each changed entry was" {
+  with_parade(() => {
+    body =
+      with_ids(`{"based_on":1,"student":$Bo,"repair":"leave_gap","except":{"Ballad":"respace"}}`)
+    _ = admin().post("/shows/1/removals", body)
+    expect signed_in(cy).get("/shows/1/sheets/{cy}/text").body == """
+      Fall: Cy, revision 2
+      Since revision 1: * changed, + new, - dropped
+
+         Set  Formation  Spot (x, y)      Counts  Steps         Follows
+         1    Opener     4, 0             0       0             nobody
+      *  2    Ballad     3, 4 (was 4, 4)  8       4.13 (was 4)  Ann (was Bo)
+      *  3    Closer     4, 8             8       4.13 (was 4)  nobody
+
+      """
+
+    left = admin().get("/shows/1/sheets/{bo}/text")
+    expect left.contains("No longer marching") and left.contains("-  3    Closer     dropped")
+    expect admin().get("/shows/1/sheets/{ann}/text").contains("+  1    Opener")
+    expect signed_in(cy).get("/shows/1/sheets/{ann}/text").status() == 404
   })
 }
 
