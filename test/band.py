@@ -105,6 +105,13 @@ def add_students(count):
     ]
 
 
+def add_show(draft, title="Fall", quiet=False):
+    """Returns the new show's path."""
+    saved = call("POST", "/shows", {"title": title, "drill": draft}, 201, quiet)
+    assert saved["revised_sheets"] == sorted(draft["marchers"])
+    return f"/shows/{saved['show']}"
+
+
 @contextlib.contextmanager
 def serving():
     server = subprocess.Popen([os.environ["PROGRAM"]], env=os.environ | {"ADMIN_TOKEN": TOKEN})

@@ -3,11 +3,7 @@
 import itertools
 from concurrent.futures import ThreadPoolExecutor, wait
 
-from band import MARCHERS, add_students, call, drill, one_line, run, timed, widest_drill
-
-
-def add_show(draft):
-    return f"/shows/{call('POST', '/shows', {'title': 'Fall', 'drill': draft}, 201)['show']}"
+from band import MARCHERS, add_show, add_students, call, drill, one_line, run, timed, widest_drill
 
 
 def replace_among_writes(large, times):

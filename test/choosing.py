@@ -1,10 +1,6 @@
 #!/usr/bin/env python3
 """Has the built program choose and preview on the largest shows, with as many gaps as can be."""
-from band import FORMATIONS, MARCHERS, add_students, call, drill, run
-
-
-def add_show(draft):
-    return f"/shows/{call('POST', '/shows', {'title': 'Largest', 'drill': draft}, 201)['show']}"
+from band import FORMATIONS, MARCHERS, add_show, add_students, call, drill, run
 
 
 def row(y, places):

@@ -3,7 +3,7 @@
 import time
 from concurrent.futures import ThreadPoolExecutor
 
-from band import FORMATIONS, MARCHERS, add_students, call, drill, run, wide_name
+from band import FORMATIONS, MARCHERS, add_show, add_students, call, drill, run, wide_name
 
 
 def named_from(first, band):
@@ -23,7 +23,7 @@ def everyone(band, since, formations):
 
 def main():
     band = add_students(MARCHERS)
-    call("POST", "/shows", {"title": "Largest", "drill": named_from(0, band)}, 201)
+    add_show(named_from(0, band))
     assert call("GET", "/shows/1/behind") == {"revision": 1, "behind": everyone(band, 0, FORMATIONS)}
 
     for student in band:

@@ -1,6 +1,8 @@
 #!/usr/bin/env python3
 """Runs the largest show that the limits allow through each route of the built program."""
-from band import FORMATIONS, MARCHERS, add_students, call, drill, run, send, wide_name, widest_drill
+from band import (
+    FORMATIONS, MARCHERS, add_show, add_students, call, drill, run, send, wide_name, widest_drill,
+)
 
 
 def send_widest_bodies(band):
@@ -10,7 +12,7 @@ def send_widest_bodies(band):
     lines = widest["formations"][0]["lines"]
 
     call("POST", "/accounts", {"name": wide_name(0), "role": "student"}, 201)
-    show = f"/shows/{call('POST', '/shows', {'title': wide_name(0), 'drill': widest}, 201)['show']}"
+    show = add_show(widest, title=wide_name(0))
     call("POST", f"{show}/removals", {
         "based_on": 1, "student": band[0], "repair": "respace",
         "except": dict.fromkeys(names, "leave_gap"),
@@ -32,8 +34,7 @@ def main():
     *band, reserve = add_students(MARCHERS + 1)
 
     # A line for each marcher is the largest drill, and one line for all moves the most people.
-    saved = call("POST", "/shows", {"title": "Largest", "drill": drill(band, 1)}, 201)
-    assert saved["revised_sheets"] == band
+    add_show(drill(band, 1))
     assert call("GET", "/shows/1")["drill"] == drill(band, 1)
     call("POST", "/shows/1/removals", {"based_on": 1, "student": band[0], "repair": "leave_gap"})
     call("PUT", "/shows/1/drill", {"based_on": 2, "drill": drill(band, MARCHERS)})

@@ -6,7 +6,7 @@ Work is counted in pages read, which a busy machine doesn't change."""
 import time
 from functools import partial
 
-from band import add_students, call, one_line, serving, sql
+from band import add_show, add_students, call, one_line, serving, sql
 
 ask = partial(call, quiet=True)
 
@@ -29,10 +29,10 @@ def pages_so_far():
     return int(pages)
 
 
-def add_show(band, revisions):
+def add_old_show(band, revisions):
     """Everyone gets a sheet in each revision. All but the first are copies, to save time."""
     with serving():
-        show = ask("POST", "/shows", {"title": "Fall", "drill": one_line(band, 1)}, 201)["show"]
+        show = int(add_show(one_line(band, 1), quiet=True).removeprefix("/shows/"))
     sql(f"""
         begin;
         update show set revision = {revisions} where id = {show};
@@ -48,7 +48,7 @@ def add_show(band, revisions):
 
 def season(band, reserves, token, revisions):
     """Stores a show, and returns the pages that each request about it takes."""
-    number = add_show(band, revisions)
+    number = add_old_show(band, revisions)
     sql(f"insert into reserve select {number}, unnest(array{reserves[1:]})")
 
     show = f"/shows/{number}"
@@ -100,7 +100,7 @@ def compare(marchers, earlier, kept, plans):
     first = season(band, reserves, token, 1)
     sql(f"delete from reserve where student_id <= {reserves[-1] - kept}")
     for revisions in earlier:
-        add_show(band, revisions)
+        add_old_show(band, revisions)
     sql("analyze")
 
     later = season(band, reserves, token, 10)

@@ -2,13 +2,12 @@
 """Times the changes to a show that's stored after another has had 400 revisions."""
 from statistics import median
 
-from band import MARCHERS, add_students, call, one_line, run, sql, timed
+from band import MARCHERS, add_show, add_students, one_line, run, sql, timed
 
 
 def season(band):
     """Everyone gets a new sheet each time. Returns how long a change usually took."""
-    saved = call("POST", "/shows", {"title": "Fall", "drill": one_line(band, 1)}, 201)
-    show = f"/shows/{saved['show']}"
+    show = add_show(one_line(band, 1))
     removal = {"based_on": 400, "student": band[1], "repair": "leave_gap"}
     changes = [
         ("PUT", f"{show}/drill", {"based_on": number, "drill": one_line(band, number + 1)})

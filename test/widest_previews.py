@@ -1,12 +1,12 @@
 #!/usr/bin/env python3
 """Previews each kind of change to the drill that takes the most bytes and memory."""
-from band import FORMATIONS, MARCHERS, add_students, call, run, widest_drill
+from band import FORMATIONS, MARCHERS, add_show, add_students, call, run, widest_drill
 
 
 def main():
     *band, reserve = add_students(MARCHERS + 1)
     widest = widest_drill(band)
-    call("POST", "/shows", {"title": "Widest", "drill": widest}, 201)
+    add_show(widest)
     call("PUT", f"/shows/1/reserves/{reserve}", status=204)
 
     preview = call("POST", "/shows/1/substitutions", {
