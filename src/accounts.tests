@@ -1,5 +1,5 @@
 // Scenes of accounts and their tokens.
-import server/scenarios
+import server/scenarios { Reply }
 import ./helpers { add_student, admin, admin_token, signed_in, with_server, with_token }
 import ./samples { ann }
 
@@ -44,5 +44,19 @@ test "every kind of account has one token that works, which is its newest" (ids:
     expect [2, 3].all(
       id => issued.count(((account, _)) => account == id) == ids.count(asked => asked == id)
     )
+  })
+}
+
+fn ids_on(page: Reply) -> List<Int> {
+  List.filled_by(page.int_at("items.size"), i => page.int_at("items.{i}.id"))
+}
+
+test "accounts are listed a hundred to a page" {
+  with_server(() => {
+    for id in 2..=150 { _ = add_student("Student {id}") }
+    first = admin().get("/accounts")
+    expect ids_on(first) == List.filled_by(100, i => 1 + i)
+    second = admin().get("/accounts?after={first.text_at("next").percent_encode()}")
+    expect ids_on(second) == List.filled_by(50, i => 101 + i) and not second.contains(`"next"`)
   })
 }

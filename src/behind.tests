@@ -3,8 +3,9 @@ import tasks
 import server/scenarios { TestClient, anonymous }
 import ./drill { Counts }
 import ./helpers {
-  add_reserve, add_student, admin, as_preview, listing, record, redraw, remove, remove_bo,
-  signed_in, stored_drill, stored_rows, substitute, with_learned_show, with_new_show,
+  add_reserve, add_student, admin, as_preview, bo_in_only_gap, listing, marks_on, record, redraw,
+  remove, remove_bo, signed_in, stored_drill, stored_rows, substitute, with_learned_show,
+  with_new_show,
 }
 import ./samples { ann, bo, cy, di, ed, flo, with_ids }
 
@@ -107,8 +108,7 @@ test "those with no record stay behind by the whole drill, though a change is un
 
     cy_sheet = admin().get("/shows/1/sheets/{cy}")
     expect cy_sheet.int_at("since") == 1
-    expect [0, 1, 2].map(i => cy_sheet.json_at("positions.{i}.changes"))
-      == ["[]", "[]", `["counts"]`]
+    expect marks_on(cy_sheet) == ["[]", "[]", `["counts"]`]
 
     recount_c(2, 8)
     expect list() == listing(3, everyone)
@@ -152,5 +152,17 @@ test "a list that races with a change and a record shows one moment" {
       replies[0].body
     )
     expect list() == both
+  })
+}
+
+test "a marcher who leaves and comes back to the same spots has nothing to learn" {
+  with_learned_show(() => {
+    expect remove(1, bo, "leave_gap").status() == 200
+    expect admin().post("/shows/1/additions", bo_in_only_gap).json_at("revised_sheets") == "[{bo}]"
+
+    bo_sheet = admin().get("/shows/1/sheets/{bo}")
+    expect bo_sheet.int_at("revision") == 3 and bo_sheet.int_at("since") == 1
+    expect marks_on(bo_sheet) == ["[]", "[]", "[]"] and bo_sheet.json_at("dropped") == "[]"
+    expect list() == listing(3, [])
   })
 }

@@ -2,7 +2,7 @@
 import server/scenarios { Reply }
 import ./drill { Counts, Drill, Formation, Line, Spacing, Student }
 import ./field { Coordinate, Point }
-import ./helpers { admin, remove_bo, stored_drill, with_show }
+import ./helpers { add_account, admin, remove, remove_bo, stored_drill, with_new_show, with_show }
 import ./samples {
   ann, at, bo, cy, di, ed, formation, gap, pairs_at, rank, rank_at, ranks_then_pairs, with_ids,
 }
@@ -23,11 +23,11 @@ fn spots_of(student: Student) -> List<Point> {
     .map(spot => spot.at)
 }
 
-fn expect_only(reply: Reply, formation: Str, problem: Str) {
+fn expect_only(reply: Reply, formation: Str, problem: Str, revision: Int = 1) {
   expect reply.status() == 422 and reply.int_at("problems.size") == 1
   expect reply.text_at("problems.0.formation") == formation
   expect reply.text_at("problems.0.fault.problem") == problem
-  expect admin().get("/shows/1").int_at("revision") == 1
+  expect admin().get("/shows/1").int_at("revision") == revision
 }
 
 test "auto respaces two formations that can only be respaced together" {
@@ -174,5 +174,24 @@ test "`chosen` has just the places that were left to the service" {
       expect add_di_near(ed, with_ids(`{"A":{"after":$Cy},"B":{"after":$Cy}}`)).body
         == with_ids(`{"show":1,"revision":2,"revised_sheets":[$Ann,$Bo,$Cy,$Di]}`)
     }
+  })
+}
+
+test "there being no choice comes before a newcomer's not being a student" {
+  with_new_show(() => {
+    max_id = add_account("Max", "staff")
+    expect remove(1, bo, "leave_gap").status() == 200
+    near_ann = with_ids(`{"based_on":2,"student":$Max,"place":{"gap_near":$Ann},"except":{}}`)
+      .replace("$Max", "{max_id}")
+    refused = admin().post("/shows/1/additions", near_ann)
+    expect refused.status() == 422 and refused.text_at("code") == "not_a_student"
+
+    except_b = near_ann.replace(`{}`, with_ids(`{"B":{"before":$Ann}}`))
+    expect_only(
+      admin().post("/shows/1/additions", except_b),
+      "B",
+      "no_workable_choice",
+      revision: 2,
+    )
   })
 }

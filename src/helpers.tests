@@ -57,10 +57,12 @@ pub fn with_token(name: Str, token: Str) -> TestClient {
 
 pub fn admin() -> TestClient { with_token("admin", admin_token) }
 
-pub fn add_student(name: Str) -> Int {
-  body = json.object().text("name", name).text("role", "student").finish()
+pub fn add_account(name: Str, role: Str) -> Int {
+  body = json.object().text("name", name).text("role", role).finish()
   admin().post("/accounts", body).int_at("id")
 }
+
+pub fn add_student(name: Str) -> Int { add_account(name, "student") }
 
 pub fn signed_in(id: Int) -> TestClient {
   with_token("account {id}", admin().post("/accounts/{id}/token", "").text_at("token"))
@@ -72,8 +74,8 @@ pub fn add_band() {
 
 // ## Requests
 
-pub fn add_show(draft: Drill) -> Reply {
-  admin().post("/shows", json.object().put("title", "Fall").put("drill", draft).finish())
+pub fn add_show(draft: Drill, client: TestClient = admin()) -> Reply {
+  client.post("/shows", json.object().put("title", "Fall").put("drill", draft).finish())
 }
 
 pub fn redrawing(based_on: Int, draft: Drill) -> Text {
@@ -111,6 +113,7 @@ pub fn record(client: TestClient, student: Int, revision: Int, show: Int = 1) ->
 
 pub const remove_bo: Text = with_ids(`{"based_on":1,"student":$Bo,"repair":"auto"}`)
 pub const ed_for_bo: Text = with_ids(`{"based_on":1,"student":$Bo,"reserve":$Ed}`)
+pub const bo_in_only_gap: Text = with_ids(`{"based_on":2,"student":$Bo,"place":"only_gap"}`)
 
 pub fn as_preview(body: Str, value: Str = "true") -> Text { "\{\"preview\":{value},{body[1..]}" }
 
@@ -122,7 +125,13 @@ pub fn places_in(formation: Int) -> Text {
   admin().get("/shows/1").json_at("drill.formations.{formation}.lines.0.places")
 }
 
-// Returns a reply's body. Each entry is a student, their `since` and their `formations`.
+// Returns the `changes` of each position on a sheet.
+pub fn marks_on(page: Reply) -> List<Text> {
+  List.filled_by(page.int_at("positions.size"), i => page.json_at("positions.{i}.changes"))
+}
+
+// Returns the body of a list of who is behind. Each entry is a student, their `since` and their
+// `formations`.
 pub fn listing(revision: Int, entries: [(Int, Int, Int)]) -> Text {
   behind = entries.map(((student, since, formations)) => {
     json.object()

@@ -5,8 +5,8 @@ import server/scenarios { Reply, TestClient, becomes_true, wait }
 import ./access { admin_id }
 import ./drill { Drill }
 import ./helpers {
-  add_reserve, admin, as_preview, ed_for_bo, record, redrawing, remove_bo, signed_in, stored_drill,
-  stored_rows, with_show,
+  add_reserve, admin, as_preview, ed_for_bo, marks_on, record, redrawing, remove_bo, signed_in,
+  stored_drill, stored_rows, with_new_show, with_show,
 }
 import ./samples { ann, bo, cy, di, ed, formation, rank, ranks_then_pairs, with_ids }
 import ./sheet
@@ -164,5 +164,20 @@ test "whatever fails, a preview leaves nothing behind" {
     if reply.end is not :status(_) { wait(3m) }
     expect becomes_true(5m, () => admin().get("/shows/1").end is :status(200))
     expect stored_rows() == before
+  })
+}
+
+test "replacing a drill with itself makes a revision, but no new sheet" {
+  with_new_show(() => {
+    same = redrawing(1, stored_drill())
+    preview = send(admin(), "drill", as_preview(same))
+    expect preview.int_at("revision") == 2
+    expect preview.json_at("revised_sheets") == "[]" and preview.json_at("moved") == "[]"
+
+    expect send(admin(), "drill", same).status() == 200
+    expect admin().get("/shows/1").int_at("revision") == 2
+    cy_sheet = admin().get("/shows/1/sheets/{cy}")
+    expect cy_sheet.int_at("revision") == 1 and cy_sheet.int_at("since") == 0
+    expect marks_on(cy_sheet) == [`["new"]`, `["new"]`, `["new"]`]
   })
 }

@@ -2,8 +2,10 @@
 import tasks
 import server/scenarios
 import ./access { admin_id }
-import ./helpers { add_after, admin, places_in, stored_drill, substitute, with_parade }
-import ./samples { ann, bo, cy, di, ed, flo }
+import ./helpers {
+  add_after, admin, places_in, stored_drill, substitute, with_new_show, with_parade,
+}
+import ./samples { ann, bo, cy, di, ed, flo, with_ids }
 
 with scenarios
 
@@ -52,5 +54,16 @@ test "a reserve who is substituted and released at once is only one of those" {
 
     expect statuses == if stored_drill().marchers.has(ed) { [200, 404] } else { [422, 204] }
     expect admin().get("/shows/1/reserves").json_at("reserves") == "[]"
+  })
+}
+
+test "a substitution needs a show, then its latest revision, then a marcher, then a reserve" {
+  with_new_show(() => {
+    ann_for_ed = with_ids(`{"based_on":2,"student":$Ed,"reserve":$Ann}`)
+    expect admin().post("/shows/2/substitutions", ann_for_ed).status() == 404
+    stale = admin().post("/shows/1/substitutions", ann_for_ed)
+    expect stale.status() == 409 and stale.text_at("code") == "stale_revision"
+    expect substitute(1, ed, ann).text_at("problems.0.fault.problem") == "not_marching"
+    expect substitute(1, bo, ann).text_at("problems.0.fault.problem") == "not_a_reserve"
   })
 }

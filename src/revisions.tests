@@ -1,13 +1,35 @@
-// Scenes of changes that are stale, race, are retried or meet a fault.
+// Scenes of a show's history, and of changes that are stale, race, are retried or meet a fault.
 import sim
 import tasks
 import server/scenarios { becomes_true, wait }
 import ./helpers {
-  add_reserve, admin, places_in, redraw, remove, stored_drill, substitute, with_parade,
+  add_account, add_band, add_reserve, add_show, admin, as_preview, bo_in_only_gap, places_in,
+  redraw, redrawing, remove, signed_in, stored_drill, substitute, with_parade, with_server,
 }
-import ./samples { ann, band, bo, cy, di, ed, parade, with_ids }
+import ./samples { ann, band, bo, cy, di, ed, parade, ranks_then_pairs, with_ids }
 
 with scenarios
+
+test "each revision has its kind, and says who made it" {
+  with_server(() => {
+    add_band()
+    max_id = add_account("Max", "staff")
+    as_max = signed_in(max_id)
+    first = Drill { max_stride: 1, marchers: [ann, bo, cy, di], formations: ranks_then_pairs() }
+    expect add_show(first, as_max).status() == 201 and add_reserve(ed).status() == 204
+    expect remove(1, bo, "leave_gap").status() == 200
+    expect as_max.post("/shows/1/additions", bo_in_only_gap).status() == 200
+    expect substitute(3, bo, ed).status() == 200
+    expect admin().put("/shows/1/drill", as_preview(redrawing(4, first))).status() == 200
+    expect as_max.put("/shows/1/drill", redrawing(4, first)).status() == 200
+
+    history = json.decode<List<Revision>>(admin().get("/shows/1/revisions").json_at("items"))
+    expect history.map(made => made.number) == [1, 2, 3, 4, 5]
+    expect history.map(made => json.encode(made.kind))
+      == [`"drawn"`, `"removal"`, `"addition"`, `"substitution"`, `"drawn"`]
+    expect history.map(made => made.made_by) == [max_id, 1, max_id, 1, max_id]
+  })
+}
 
 test "a change to an old revision is refused" {
   with_parade(() => {
