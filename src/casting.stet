@@ -1,15 +1,13 @@
 // The routes by which staff change who marches in a show.
-import format
-import json { Json }
+import format { Flat }
 import server/db { Tx }
 import server/http { Staff }
-import server/row_ids
 import server/verbs { Verbs }
 import ./changes { Placement, Repair, Substitution }
 import ./drill { Name }
 import ./planning { AskedAddition, AskedRemoval }
 import ./reserves
-import ./revisions { Saved }
+import ./revisions { Outcome, Proposal, Saved }
 
 pub fn add_routes(edit router: http.Router<Text>) {
   // An `except` that names every formation can take 250 KB.
@@ -20,57 +18,44 @@ pub fn add_routes(edit router: http.Router<Text>) {
   })
 }
 
-// A change, and the revision that its author was looking at.
-data Order<T> { based_on: Int, preview: Bool = false, change: format.Flat<T> }
-Order<T: Json> is Json
-
-// `chosen` is left out if nothing was left to the service.
-data Planned<T> { saved: format.Flat<Saved>, chosen: Map<Name, T>? }
-Planned<T: Json> is Json
-
-// The names are those of a revision's formations, and a revision is never deleted.
-Planned<T: Json> is row_ids.Searchable { skip chosen }
-
-fn remove(staff: Staff<Text>, edit tx: Tx, id: Int, order: Order<AskedRemoval>) -> Planned<Repair> {
-  (saved, chosen) = revisions.revise(
-    edit tx,
-    staff,
-    id,
-    order.based_on,
-    order.preview,
-    :removal,
-    draft => { planning.remove(edit draft, order.change.value) },
-  )
-
-  Planned { saved: format.Flat(saved), chosen }
-}
-
-fn substitute(staff: Staff<Text>, edit tx: Tx, id: Int, order: Order<Substitution>) -> Saved {
-  // The substitute can't be released between this reading of the reserves and the commit.
-  claim before reserves.of_show(_, _, _) { revisions.lock_show(_, _, id) returned _ }
-
-  show = revisions.lock_show(edit tx, staff, id)
-  in_reserve = reserves.of_show(edit tx, staff, show.id)
-  revisions.revise(edit tx, staff, id, order.based_on, order.preview, :substitution, draft => {
-    changes.substitute(edit draft, order.change.value, in_reserve)
-  }).0
+fn remove(
+  staff: Staff<Text>,
+  edit tx: Tx,
+  id: Int,
+  proposal: Proposal<Flat<AskedRemoval>>,
+) -> Outcome<Map<Name, Repair>?> {
+  revisions.revise(edit tx, staff, id, proposal, :removal, draft => {
+    planning.remove(edit draft, proposal.change.value)
+  })
 }
 
 fn add(
   staff: Staff<Text>,
   edit tx: Tx,
   id: Int,
-  order: Order<AskedAddition>,
-) -> Planned<Placement> {
-  (saved, chosen) = revisions.revise(
-    edit tx,
-    staff,
-    id,
-    order.based_on,
-    order.preview,
-    :addition,
-    draft => { planning.add(edit draft, order.change.value) },
-  )
+  proposal: Proposal<Flat<AskedAddition>>,
+) -> Outcome<Map<Name, Placement>?> {
+  revisions.revise(edit tx, staff, id, proposal, :addition, draft => {
+    planning.add(edit draft, proposal.change.value)
+  })
+}
 
-  Planned { saved: format.Flat(saved), chosen }
+fn substitute(
+  staff: Staff<Text>,
+  edit tx: Tx,
+  id: Int,
+  proposal: Proposal<Flat<Substitution>>,
+) -> Saved {
+  // The substitute can't be released between this reading of the reserves and the commit.
+  claim before reserves.of_show(_, _, _) { revisions.lock_show(_, _, id) returned _ }
+
+  // `revise` locks the show for every caller, but the reserves are read before that, so it's locked
+  // here too. A transaction doesn't wait for a lock that it already holds.
+  show = revisions.lock_show(edit tx, staff, id)
+  in_reserve = reserves.of_show(edit tx, staff, show.id)
+  outcome = revisions.revise(edit tx, staff, id, proposal, :substitution, draft => {
+    changes.substitute(edit draft, proposal.change.value, in_reserve)
+  })
+
+  outcome.saved.value
 }

@@ -1,4 +1,5 @@
 // Scenes of removals and additions that leave nothing to the service.
+import json
 import server/scenarios
 import ./access { admin_id }
 import ./drill { Drill }

@@ -1,6 +1,7 @@
 // A show's drill is kept as a series of revisions, which are never altered. Every change to a drill
 // goes through here, in one transaction.
 import error
+import format
 import json { Json }
 import sql { Row }
 import server/db { Page, Tx }
@@ -38,6 +39,19 @@ pub data Saved is Json {
 // A preview's reply is never kept for a repeat, since it's rolled back with its idempotency key.
 pub Saved is row_ids.Searchable { skip drill }
 
+// A change as staff send it. `based_on` is the revision that its author was looking at.
+pub data Proposal<T> { based_on: Int, preview: Bool = false, change: T }
+
+// A replacement is sent as `drill`. Every other change is a `Flat`, which has no name in the body.
+pub Proposal<T: Json> is Json { change as "drill" }
+
+// What was saved, and what the change chose on the way. `chosen` is left out if it's none.
+pub data Outcome<C> { saved: format.Flat<Saved>, chosen: C }
+pub Outcome<C: Json> is Json
+
+// `chosen` only names a revision's formations, and a revision is never deleted.
+pub Outcome<C: Json> is row_ids.Searchable { skip chosen }
+
 pub fn find_show(edit tx: Tx, staff: Staff<Text>, id: Int) -> Show {
   error.found(tx.find<Show>(access.shows(staff), id))
 }
@@ -70,61 +84,70 @@ pub fn create(edit tx: Tx, staff: Staff<Text>, title: Name, take draft: Drill) -
   save(edit tx, staff, show, :drawn, sound)
 }
 
-// Saves what `change` makes of the latest drill, if that's still revision `based_on`. It also
-// returns what `change` does.
+// Has `make` apply the proposal to the latest drill, and saves the result as the next revision.
 //
 // A preview is saved too, and then rolled back, so that it meets every refusal that the real
 // request would, even the database's.
-pub fn revise<R>(
+pub fn revise<T, C>(
   edit tx: Tx,
   staff: Staff<Text>,
   show_id: Int,
-  based_on: Int,
-  is_preview: Bool,
+  proposal: Proposal<T>,
   kind: Kind,
-  change: pure fn(edit Drill) -> R fails Refusal,
-) -> (Saved, R) {
+  make: pure fn(edit Drill) -> C fails Refusal,
+) -> Outcome<C> {
   // What's saved comes straight after the revision that its author saw, under the show's lock.
   claim before save(_, _, locked, _, _) {
     lock_show(_, _, show_id) returned locked
-      and locked.revision == based_on
-      and load(_, _, locked.id, based_on) returned _
+      and locked.revision == proposal.based_on
+      and load(_, _, locked.id, proposal.based_on) returned _
   }
 
   claim if succeeds {
     last save(_, _, _, _, _) returned made
-      and made.show == result.0.show
-      and made.revision == result.0.revision
-      and made.revised_sheets == result.0.revised_sheets
+      and made.show == result.saved.value.show
+      and made.revision == result.saved.value.revision
+      and made.revised_sheets == result.saved.value.revised_sheets
   }
 
-  claim if succeeds and not is_preview {
-    last save(_, _, _, _, _) returned made and made == result.0
+  claim if succeeds and not proposal.preview {
+    last save(_, _, _, _, _) returned made and made == result.saved.value
   }
 
   // A preview's transaction is bound to be rolled back before it saves, and no other's is.
-  claim before save(_, _, _, _, _) { not is_preview or Tx.rollback called }
-  claim if not is_preview { Tx.rollback never called }
+  claim before save(_, _, _, _, _) { not proposal.preview or Tx.rollback called }
+  claim if not proposal.preview { Tx.rollback never called }
 
-  if is_preview { tx.rollback() }
   show = lock_show(edit tx, staff, show_id)
-  if show.revision != based_on {
+  if show.revision != proposal.based_on {
     fail error.conflict("the show is at revision {show.revision}", code: "stale_revision")
   }
 
-  var draft = load(edit tx, staff, show.id, show.revision)
-  previewed: Drill? = if is_preview { draft } else { none }
-  (outcome, sound) = {
-    made = change(edit draft)
-    (made, rules.approve(draft))
+  latest = load(edit tx, staff, show.id, show.revision)
+  if not proposal.preview {
+    (sound, chosen) = redraft(latest, make)
+    return Outcome { saved: format.Flat(save(edit tx, staff, show, kind, sound)), chosen }
+  }
+
+  // Only a preview needs `latest` afterward, so only a preview pays for a copy of it.
+  tx.rollback()
+  (sound, chosen) = redraft(latest, make)
+  saved = save(edit tx, staff, show, kind, sound)
+  moved = sheet.moved(latest, sound.drill)
+  Outcome {
+    saved: format.Flat(Saved { ..saved, preview: true, drill: sound.drill, moved }),
+    chosen,
+  }
+}
+
+// Makes a change, and checks the draft that it leaves.
+fn redraft<C>(take draft: Drill, make: pure fn(edit Drill) -> C fails Refusal) -> (Sound, C) {
+  {
+    chosen = make(edit draft)
+    (rules.approve(draft), chosen)
   } catch refusal {
     fail refusals.to_error(refusal)
   }
-
-  saved = save(edit tx, staff, show, kind, sound)
-  latest = previewed else return (saved, outcome)
-  moved = sheet.moved(latest, sound.drill)
-  (Saved { ..saved, preview: true, drill: sound.drill, moved }, outcome)
 }
 
 fn save(edit tx: Tx, staff: Staff<Text>, show: Show, kind: Kind, sound: Sound) -> Saved {

@@ -8,7 +8,7 @@ import server/verbs { Verbs }
 import ./access
 import ./drill { Drill, Name, Spot }
 import ./field { Point }
-import ./revisions { Revision, Saved, Show }
+import ./revisions { Proposal, Revision, Saved, Show }
 
 pub fn add_routes(edit router: http.Router<Text>) {
   router.read("GET /shows", list_shows)
@@ -82,10 +82,7 @@ fn add_show(staff: Staff<Text>, edit tx: Tx, new: NewShow) -> Created<Saved> {
   Created(revisions.create(edit tx, staff, new.title, new.drill))
 }
 
-data Redrawing is Json { based_on: Int, preview: Bool = false, drill: Upload }
-
-fn redraw(staff: Staff<Text>, edit tx: Tx, id: Int, order: Redrawing) -> Saved {
-  revisions.revise(edit tx, staff, id, order.based_on, order.preview, :drawn, draft => {
-    draft = order.drill
-  }).0
+fn redraw(staff: Staff<Text>, edit tx: Tx, id: Int, proposal: Proposal<Upload>) -> Saved {
+  outcome = revisions.revise(edit tx, staff, id, proposal, :drawn, draft => draft = proposal.change)
+  outcome.saved.value
 }
