@@ -3,7 +3,7 @@
 part fallbacks
 
 import json { Json }
-import ./drill { Drill, Formation, Line, Name, Spot, Student }
+import ./drill { Drill, Formation, Line, Spot, Student }
 import ./field { Point }
 import ./follows
 import ./rules { Fault, Problem, Refusal, Who }
@@ -13,33 +13,24 @@ import ./rules { Fault, Problem, Refusal, Who }
 pub type Repair = leave_gap | respace
 pub Repair is Json
 
-// `except` has the formations that are repaired in another way, by name.
-pub data Removal is Json { student: Student, repair: Repair, except: Map<Name, Repair> = Map() }
-
-pub fn remove(edit draft: Drill, removal: Removal) {
-  claim succeeds == can_remove(old draft, removal)
+// `repairs` has one for each formation, in order.
+pub fn remove(edit draft: Drill, student: Student, repairs: [Repair]) {
+  require repairs.size == draft.formations.size
+  claim succeeds == can_remove(old draft, student, repairs)
   claim if succeeds {
-    draft.marchers == (old draft).marchers.filter(id => id != removal.student)
+    draft.marchers == (old draft).marchers.filter(id => id != student)
   }
 
   claim if succeeds { keeps_plan(old draft, draft) }
   claim if succeeds {
     every i, before in (old draft).formations {
-      is_without(
-        before,
-        draft.formations[i],
-        removal.student,
-        removal.except.get(before.name) else removal.repair,
-      )
+      is_without(before, draft.formations[i], student, repairs[i])
     }
   }
 
-  student = removal.student
   require_marcher(draft, student)
-  require_formations(draft, removal.except.keys())
-
-  draft.formations = draft.formations.map(formation => {
-    formation_without(formation, student, removal.except.get(formation.name) else removal.repair)
+  draft.formations = List.filled_by(repairs.size, i => {
+    formation_without(draft.formations[i], student, repairs[i])
   })
 
   draft.marchers.retain(id => id != student)
@@ -108,40 +99,25 @@ pub fn substitute(edit draft: Drill, substitution: Substitution, reserves: [Stud
 pub type Placement = before(Student) | after(Student) | gap_at(Point) | only_gap
 pub Placement is Json
 
-// `except` has the formations in which the student goes somewhere else, by name.
-pub data Addition is Json {
-  student: Student,
-  place: Placement,
-  except: Map<Name, Placement> = Map(),
-}
-
-pub fn add(edit draft: Drill, addition: Addition) {
-  claim succeeds == can_add(old draft, addition)
-  claim if succeeds { draft.marchers == (old draft).marchers + [addition.student] }
+// `placements` has one for each formation, in order.
+pub fn add(edit draft: Drill, student: Student, placements: [Placement]) {
+  require placements.size == draft.formations.size
+  claim succeeds == can_add(old draft, student, placements)
+  claim if succeeds { draft.marchers == (old draft).marchers + [student] }
   claim if succeeds { keeps_plan(old draft, draft) }
   claim if succeeds {
-    every i, before in (old draft).formations {
-      is_with(before, draft.formations[i], addition.student)
-    }
+    every i, before in (old draft).formations { is_with(before, draft.formations[i], student) }
   }
 
   claim if succeeds {
     every i, before in (old draft).formations {
-      is_placed(
-        before,
-        draft.formations[i],
-        addition.student,
-        addition.except.get(before.name) else addition.place,
-      )
+      is_placed(before, draft.formations[i], student, placements[i])
     }
   }
 
-  student = addition.student
   require_newcomer(draft, student)
-  require_formations(draft, addition.except.keys())
-
-  draft.formations = draft.formations.map(formation => {
-    formation_with(formation, student, addition.except.get(formation.name) else addition.place)
+  draft.formations = List.filled_by(placements.size, i => {
+    formation_with(draft.formations[i], student, placements[i])
   })
 
   draft.marchers.push(student)
@@ -246,26 +222,15 @@ pub fn require_newcomer(draft: Drill, student: Student) {
   if draft.marchers.size == drill.max_marchers { fail refusal(none, :band_is_full) }
 }
 
-pub fn require_formations(draft: Drill, names: [Name]) {
-  for name in names {
-    if not draft.formations.any(formation => formation.name == name) {
-      fail refusal(name, :no_such_formation)
-    }
-  }
-}
-
 pub fn refusal(take formation: Text?, fault: Fault) -> Refusal {
   Refusal { problems: [Problem { formation, fault }] }
 }
 
 // ## When a change makes a draft
 
-spec fn can_remove(draft: Drill, removal: Removal) -> Bool {
-  draft.marchers.has(removal.student)
-    and has_formations(draft, removal.except.keys())
-    and every formation in draft.formations {
-      can_repair(formation, removal.student, removal.except.get(formation.name) else removal.repair)
-    }
+spec fn can_remove(draft: Drill, student: Student, repairs: [Repair]) -> Bool {
+  draft.marchers.has(student)
+    and every i, formation in draft.formations { can_repair(formation, student, repairs[i]) }
 }
 
 // One marcher can't hold both of a line's endpoints.
@@ -275,13 +240,10 @@ spec fn can_repair(formation: Formation, student: Student, repair: Repair) -> Bo
   }
 }
 
-spec fn can_add(draft: Drill, addition: Addition) -> Bool {
-  not draft.marchers.has(addition.student)
+spec fn can_add(draft: Drill, student: Student, placements: [Placement]) -> Bool {
+  not draft.marchers.has(student)
     and draft.marchers.size < 1000
-    and has_formations(draft, addition.except.keys())
-    and every formation in draft.formations {
-      has_place(formation, addition.except.get(formation.name) else addition.place)
-    }
+    and every i, formation in draft.formations { has_place(formation, placements[i]) }
 }
 
 spec fn has_place(formation: Formation, placement: Placement) -> Bool {
@@ -300,12 +262,6 @@ spec fn has_gap_at(formation: Formation, point: Point) -> Bool {
 
 spec fn gap_count(formation: Formation) -> Int {
   formation.lines.sum(line => line.places.count(place => place is none))
-}
-
-spec fn has_formations(draft: Drill, names: [Name]) -> Bool {
-  every name in names {
-    any formation in draft.formations { formation.name == name }
-  }
 }
 
 // ## What a change may do

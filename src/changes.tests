@@ -1,22 +1,22 @@
 import ./rules { Move }
 import ./samples { ann, at, bo, cy, di, ed, flo, gap, notes, parade, rank }
 
-fn removed(take draft: Drill, removal: Removal) -> Drill {
-  remove(edit draft, removal)
+fn removed(take draft: Drill, student: Student, repairs: [Repair]) -> Drill {
+  remove(edit draft, student, repairs)
   rules.approve(draft).drill
 }
 
 fn only(formation: Text?, fault: Fault) -> List<Problem> { [Problem { formation, fault }] }
 
 test "leaving a gap moves nobody, and repairs the notes" {
-  after = removed(parade(), Removal { student: bo, repair: :leave_gap })
+  after = removed(parade(), bo, [:leave_gap; 3])
   expect after.marchers == [ann, cy, di]
   expect after.formations[0].lines == [rank(0, 6, [ann, gap, cy, di])]
   expect after.formations[1].follows == notes([(cy, ann), (di, cy)])
 }
 
 test "respacing keeps the endpoints when the marcher on one leaves" {
-  after = removed(parade(), Removal { student: ann, repair: :respace })
+  after = removed(parade(), ann, [:respace; 3])
   expect after.formations[0].spots().map(spot => (spot.student, spot.at))
     == [(bo, at(0, 0)), (cy, at(3, 0)), (di, at(6, 0))]
 }
@@ -32,7 +32,7 @@ test "a soloist leaves a gap, and a pair can't be respaced" {
 
   var draft = parade()
   draft.formations[2].lines = [rank(8, 6, [ann, bo]), rank(9, 6, [cy, di])]
-  expect removed(draft, Removal { student: ann, repair: :respace }) fails Refusal {
+  expect removed(draft, ann, [:respace; 3]) fails Refusal {
     problems: only("Closer", :line_too_short),
   }
 }
@@ -42,13 +42,13 @@ test "respacing is refused for a move that's too long, whether it arrives or lea
   (respaced, from, to) = each(("Ballad", at(2, 0), at(0, 4)), ("Opener", at(0, 0), at(2, 4)))
   var draft = parade()
   draft.formations[1].counts = 4
-  removal = Removal {
-    student: ann,
-    repair: :leave_gap,
-    except: Map.of_pairs([(respaced, :respace)]),
-  }
+  repairs: List<Repair> = draft.formations.map(formation => if formation.name == respaced {
+    :respace
+  } else {
+    :leave_gap
+  })
 
-  _ = removed(draft, removal) catch refused {
+  _ = removed(draft, ann, repairs) catch refused {
     expect refused.problems[..1]
       == only("Ballad", :too_far(Move { student: bo, from, to, steps: 4.48, allowed: 4 }))
     return
@@ -60,21 +60,13 @@ test "respacing is refused for a move that's too long, whether it arrives or lea
 test "a move is judged after both of its formations are respaced" {
   var draft = parade()
   draft.formations[1].counts = 4
-  expect removed(draft, Removal { student: ann, repair: :respace }).marchers == [bo, cy, di]
+  expect removed(draft, ann, [:respace; 3]).marchers == [bo, cy, di]
 }
 
-test "a removal names a marcher, and formations that exist" {
-  expect removed(parade(), Removal { student: ed, repair: :respace }) fails Refusal {
+test "a removal names a marcher" {
+  expect removed(parade(), ed, [:respace; 3]) fails Refusal {
     problems: only(none, :not_marching(Who { student: ed })),
   }
-
-  removal = Removal {
-    student: ann,
-    repair: :respace,
-    except: Map.of_pairs([("Balad", :leave_gap)]),
-  }
-
-  expect removed(parade(), removal) fails Refusal { problems: only("Balad", :no_such_formation) }
 }
 
 test "a reserve takes over a marcher's spots and notes" {
@@ -86,7 +78,7 @@ test "a reserve takes over a marcher's spots and notes" {
 }
 
 fn added(take draft: Drill, place: Placement) -> Drill {
-  add(edit draft, Addition { student: ed, place })
+  add(edit draft, ed, [place; 3])
   rules.approve(draft).drill
 }
 
@@ -98,15 +90,13 @@ test "a newcomer's line is respaced between the same endpoints" {
 }
 
 test "a newcomer fills the only gap, or the one that's named" {
-  one_gap = removed(parade(), Removal { student: bo, repair: :leave_gap })
+  one_gap = removed(parade(), bo, [:leave_gap; 3])
   expect added(one_gap, :only_gap).formations[2].lines == [rank(8, 6, [ann, ed, cy, di])]
 
-  var draft = removed(one_gap, Removal { student: cy, repair: :leave_gap })
+  var draft = removed(one_gap, cy, [:leave_gap; 3])
   expect added(draft, :only_gap) fails Refusal { problems: only("Opener", :several_gaps) }
 
-  except: Map<Name, Placement> =
-    Map.of_pairs([("Ballad", :gap_at(at(2, 4))), ("Closer", :after(ann))])
-  add(edit draft, Addition { student: ed, place: :gap_at(at(4, 0)), except })
+  add(edit draft, ed, [:gap_at(at(4, 0)), :gap_at(at(2, 4)), :after(ann)])
   expect draft.formations.flat_map(formation => formation.lines)
     == [rank(0, 6, [ann, gap, ed, di]), rank(4, 6, [ann, ed, gap, di]), rank(8, 6, [ann, ed, di])]
 }

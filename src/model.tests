@@ -1,6 +1,6 @@
 // Compares the changes with a plain model, which is written from the spec's words and uses floats
 // and brute force. Six students march in two lines through three formations.
-import ./changes { Addition, Placement, Removal, Repair, Substitution }
+import ./changes { Placement, Repair, Substitution }
 import ./drill { Drill, Formation, Line, Name, Spacing }
 import ./field { Point }
 import ./rules { Pair, Problem }
@@ -233,10 +233,7 @@ fn as_steps(length: F64) -> field.Steps {
 
 fn changed(take draft: Drill, show: [Picture], step: Step) -> rules.Sound {
   match step {
-    :remove(student, repairs) => {
-      except = Map.of([0, 1, 2], i => (names[i], repairs[i]))
-      changes.remove(edit draft, Removal { student, repair: :respace, except })
-    }
+    :remove(student, repairs) => changes.remove(edit draft, student, repairs)
     :substitute(student, reserve) => changes.substitute(
       edit draft,
       Substitution { student, reserve },
@@ -244,18 +241,18 @@ fn changed(take draft: Drill, show: [Picture], step: Step) -> rules.Sound {
     )
     :add(student, neighbor, is_after) => {
       place: Placement = if is_after { :after(neighbor) } else { :before(neighbor) }
-      changes.add(edit draft, Addition { student, place })
+      changes.add(edit draft, student, [place; 3])
     }
     :fill(student, gaps) => {
-      var except = Map<Name, Placement>()
+      var places: [Placement; 3] = [:only_gap; 3]
       if gaps is some(chosen) {
         for i, picture in show {
           (x, y) = picture.gap_point(chosen[i])
-          except[names[i]] = :gap_at(at(as_steps(x), as_steps(y)))
+          places[i] = :gap_at(at(as_steps(x), as_steps(y)))
         }
       }
 
-      changes.add(edit draft, Addition { student, place: :only_gap, except })
+      changes.add(edit draft, student, places)
     }
   }
 

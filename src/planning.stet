@@ -1,17 +1,64 @@
 // Chooses the repairs and places that staff leave to the service. The change is then made just as
 // if they had given those outright, and its draft goes through `rules.approve` like any other.
 import json { Json }
-import ./changes { Addition, Placement, Removal, Repair }
+import ./changes { Placement, Repair }
 import ./drill { Drill, Formation, Name, Spot, Student }
 import ./field { Point }
 import ./rules { Who }
 import ./search
+
+// ## What staff ask for
+
+// What's asked for in one formation. It's either given outright, or left to the service with an
+// `Aim` to choose by.
+type Wish<T, Aim> = given(T) | open(Aim)
+
+// Returns what's asked for in each formation, which is `usual` unless `except` has its name.
+fn in_each_formation<T: Copy + Equal>(draft: Drill, usual: T, except: Map<Name, T>) -> List<T> {
+  claim succeeds == has_formations(draft, except.keys())
+  claim if succeeds {
+    result.size == draft.formations.size and every i, formation in draft.formations {
+      result[i] == (except.get(formation.name) else usual)
+    }
+  }
+
+  for name in except.keys() {
+    if not draft.formations.any(formation => formation.name == name) {
+      fail changes.refusal(name, :no_such_formation)
+    }
+  }
+
+  draft.formations.map(formation => except.get(formation.name) else usual)
+}
+
+spec fn has_formations(draft: Drill, names: [Name]) -> Bool {
+  every name in names {
+    any formation in draft.formations { formation.name == name }
+  }
+}
+
+// Returns none if any formation is left to the service.
+fn all_given<T: Copy, Aim>(wishes: [Wish<T, Aim>]) -> List<T>? {
+  given = wishes.filter_map(wish => if wish is :given(choice) { choice } else { none })
+  if given.size == wishes.size { given } else { none }
+}
+
+// Returns the choices of the formations that were left to the service, or none if none was.
+fn chosen<T: Copy, Aim>(draft: Drill, wishes: [Wish<T, Aim>], choices: [T]) -> Map<Name, T>? {
+  var by_name = Map<Name, T>()
+  for i, wish in wishes {
+    if wish is :open(_) { by_name[draft.formations[i].name] = choices[i] }
+  }
+
+  if by_name.is_empty() { none } else { by_name }
+}
 
 // ## Removing a marcher
 
 pub type AskedRepair = leave_gap | respace | auto
 pub AskedRepair is Json
 
+// `except` has the formations that are repaired in another way, by name.
 pub data AskedRemoval is Json {
   student: Student,
   repair: AskedRepair,
@@ -21,33 +68,27 @@ pub data AskedRemoval is Json {
 // Returns the repairs that were chosen, or none if they were all given outright.
 pub fn remove(edit draft: Drill, asked: AskedRemoval) -> Map<Name, Repair>? {
   changes.require_marcher(draft, asked.student)
-  changes.require_formations(draft, asked.except.keys())
-
-  options = draft.formations.map(formation => {
-    repairs_for(formation, asked.student, asked.in_formation(formation.name))
-  })
-
-  has_choice = draft.formations.any(formation => asked.in_formation(formation.name) is :auto)
-  repairs = if has_choice {
-    best_repairs(draft, asked.student, options)
-  } else {
-    options.map(only => only[0])
-  }
-
-  var except = by_name(draft, repairs)
-  changes.remove(edit draft, Removal { student: asked.student, repair: :leave_gap, except })
-  except.retain((name, _) => asked.in_formation(name) is :auto)
-  if has_choice { except } else { none }
+  wishes = in_each_formation(draft, asked.repair, asked.except).map(repair => repair.wish())
+  repairs = all_given(wishes) else best_repairs(draft, asked.student, wishes)
+  changes.remove(edit draft, asked.student, repairs)
+  chosen(draft, wishes, repairs)
 }
 
-fn AskedRemoval.in_formation(self, name: Name) -> AskedRepair { @except.get(name) else @repair }
+type RepairWish = Wish<Repair, ()>
+
+fn AskedRepair.wish(self) -> RepairWish {
+  match self {
+    :leave_gap => :given(:leave_gap)
+    :respace => :given(:respace)
+    :auto => :open(())
+  }
+}
 
 // Respacing is listed first, so that it wins a tie.
-fn repairs_for(formation: Formation, student: Student, asked: AskedRepair) -> List<Repair> {
-  match asked {
-    :leave_gap => [:leave_gap]
-    :respace => [:respace]
-    :auto => {
+fn repairs_for(formation: Formation, student: Student, wish: RepairWish) -> List<Repair> {
+  match wish {
+    :given(repair) => [repair]
+    :open(_) => {
       leaves_two =
         formation.lines.any(line => line.places.has(student) and line.marchers().size > 2)
       if leaves_two { [:respace, :leave_gap] } else { [:leave_gap] }
@@ -62,14 +103,16 @@ data Repaired { repair: Repair, spots: List<Spot> }
 const gap_cost = 1
 const stirring_cost = drill.max_formations * gap_cost + 1
 
-// Returns one of the `options` for each formation.
-fn best_repairs(draft: Drill, student: Student, options: [List<Repair>]) -> List<Repair> {
+// Returns a repair for each formation.
+fn best_repairs(draft: Drill, student: Student, wishes: [RepairWish]) -> List<Repair> {
   staying = draft.marchers.filter(id => id != student)
-  stages = List.filled_by(draft.formations.size, i => options[i].filter_map(repair => {
-    after = changes.formation_without(draft.formations[i], student, repair)
-    if not rules.formation_faults(after, staying, draft.min_spacing).is_empty() { return none }
-    Repaired { repair, spots: after.spots() }
-  }))
+  stages = List.filled_by(wishes.size, i => {
+    repairs_for(draft.formations[i], student, wishes[i]).filter_map(repair => {
+      after = changes.formation_without(draft.formations[i], student, repair)
+      if not rules.formation_faults(after, staying, draft.min_spacing).is_empty() { return none }
+      Repaired { repair, spots: after.spots() }
+    })
+  })
 
   costs = stages.map(stage => {
     stage.map(option => Size(if option.repair is :leave_gap { gap_cost } else { 0 }))
@@ -127,6 +170,7 @@ pub type AskedPlace =
 
 pub AskedPlace is Json
 
+// `except` has the formations in which the student goes somewhere else, by name.
 pub data AskedAddition is Json {
   student: Student,
   place: AskedPlace,
@@ -136,28 +180,22 @@ pub data AskedAddition is Json {
 // Returns the places that were chosen, or none if they were all given outright.
 pub fn add(edit draft: Drill, asked: AskedAddition) -> Map<Name, Placement>? {
   changes.require_newcomer(draft, asked.student)
-  changes.require_formations(draft, asked.except.keys())
-
-  wishes = draft.formations.map(formation => asked.in_formation(formation.name))
-  outright = wishes.filter_map(wish => wish.outright())
-  has_choice = outright.size < wishes.size
-  places = if has_choice { best_places(draft, asked.student, wishes) } else { outright }
-
-  var except = by_name(draft, places)
-  changes.add(edit draft, Addition { student: asked.student, place: :only_gap, except })
-  except.retain((name, _) => asked.in_formation(name) is :gap_near(_))
-  if has_choice { except } else { none }
+  wishes = in_each_formation(draft, asked.place, asked.except).map(place => place.wish())
+  places = all_given(wishes) else best_places(draft, asked.student, wishes)
+  changes.add(edit draft, asked.student, places)
+  chosen(draft, wishes, places)
 }
 
-fn AskedAddition.in_formation(self, name: Name) -> AskedPlace { @except.get(name) else @place }
+// The aim is the marcher to be near.
+type PlaceWish = Wish<Placement, Student>
 
-fn AskedPlace.outright(self) -> Placement? {
+fn AskedPlace.wish(self) -> PlaceWish {
   match self {
-    :before(neighbor) => :before(neighbor)
-    :after(neighbor) => :after(neighbor)
-    :gap_at(point) => :gap_at(point)
-    :only_gap => :only_gap
-    :gap_near(_) => none
+    :before(neighbor) => :given(:before(neighbor))
+    :after(neighbor) => :given(:after(neighbor))
+    :gap_at(point) => :given(:gap_at(point))
+    :only_gap => :given(:only_gap)
+    :gap_near(named) => :open(named)
   }
 }
 
@@ -169,15 +207,10 @@ data Openings { spots: List<Spot>, options: List<Opening> }
 data Opening { at: Point, cost: Size }
 
 // Returns a place for each formation.
-fn best_places(draft: Drill, student: Student, wishes: [AskedPlace]) -> List<Placement> {
+fn best_places(draft: Drill, student: Student, wishes: [PlaceWish]) -> List<Placement> {
   var stages = List.filled_by(wishes.size, i => match wishes[i] {
-    :gap_near(named) => gaps_near(draft, draft.formations[i], named)
-    else => place_given(
-      draft,
-      draft.formations[i],
-      student,
-      wishes[i].outright() else panic("it's given"),
-    )
+    :given(place) => place_given(draft, draft.formations[i], student, place)
+    :open(named) => gaps_near(draft, draft.formations[i], named)
   })
 
   // No gap can make up for a move that a respaced line makes too long.
@@ -199,7 +232,10 @@ fn best_places(draft: Drill, student: Student, wishes: [AskedPlace]) -> List<Pla
   })
 
   require_complete(draft, picks)
-  List.filled_by(picks.size, i => wishes[i].outright() else :gap_at(stages[i].options[picks[i]].at))
+  List.filled_by(picks.size, i => match wishes[i] {
+    :given(place) => place
+    :open(_) => :gap_at(stages[i].options[picks[i]].at)
+  })
 }
 
 // Of several gaps on one point, the first wins the tie, and is also the one that `gap_at` fills.
@@ -234,8 +270,4 @@ fn require_complete(draft: Drill, picks: [Size]) {
   if draft.formations.get(picks.size) is some(formation) {
     fail changes.refusal(formation.name, :no_workable_choice)
   }
-}
-
-fn by_name<T: Copy>(draft: Drill, choices: [T]) -> Map<Name, T> {
-  Map.of_pairs(List.filled_by(choices.size, i => (draft.formations[i].name, choices[i])))
 }

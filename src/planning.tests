@@ -179,12 +179,7 @@ fn compare_removal(seed: u64) -> Verdict {
     left_open,
     (before, repairs) => {
       var draft = copy before
-      changes.remove(edit draft, Removal {
-        student,
-        repair: :respace,
-        except: named(show, repairs),
-      })
-
+      changes.remove(edit draft, student, repairs)
       draft
     },
     (after, repairs) => (stirring_moves(show, after), -repairs.count(repair => repair is :respace)),
@@ -213,6 +208,16 @@ test "a removal with auto in every formation is never refused" (seed: u64) {
     expect remove(edit draft, AskedRemoval { student, repair: :auto }) is not none
     expect not rules.approve(draft).drill.marchers.has(student)
   }
+}
+
+test "`except` names formations that exist" {
+  var draft = samples.parade()
+  except: Map<Name, AskedRepair> = Map.of_pairs([("Balad", :leave_gap)])
+  expect remove(edit draft, AskedRemoval {
+    student: samples.ann,
+    repair: :respace,
+    except,
+  }) fails Refusal { problems: [Problem { formation: "Balad", fault: :no_such_formation }] }
 }
 
 // The first formation is a pair, so it keeps its gap, and marcher 3 stands still out of it.
@@ -280,12 +285,7 @@ fn compare_addition(seed: u64) -> Verdict {
     left_open,
     (before, places) => {
       var draft = copy before
-      changes.add(edit draft, Addition {
-        student: 9,
-        place: :only_gap,
-        except: named(show, places),
-      })
-
+      changes.add(edit draft, 9, places)
       draft
     },
     (after, _) => (total_distance(after, asked), 0),

@@ -2,7 +2,7 @@
 // follows from the revisions, by a plain reading of the rules that doesn't call the sheet module.
 import json
 import server/scenarios { Reply, TestClient, kill, start }
-import ./changes { Addition, Placement, Removal, Repair, Substitution }
+import ./changes { Placement, Repair, Substitution }
 import ./drill { Drill, Student }
 import ./field
 import ./helpers {
@@ -263,9 +263,13 @@ fn Show.edited(self, change: Edit) -> Drill {
 fn Show.act(edit self, action: Action, students: Map<Student, TestClient>) {
   match action {
     :remove(student, repair, in_first) => {
-      except = Map.of_pairs([(@latest().formations[0].name, in_first)])
-      removal = Removal { student, repair, except }
-      @follow(@post("removals", json.encode(removal)), draft => changes.remove(edit draft, removal))
+      except = json.object().put(@latest().formations[0].name, in_first)
+      body = json.object().put("student", student).put("repair", repair).object("except", except)
+      @follow(@post("removals", body.finish()), draft => changes.remove(edit draft, student, [
+        in_first,
+        repair,
+        repair,
+      ]))
     }
     :substitute(student, reserve) => {
       (substitution, reserves) = (Substitution { student, reserve }, @reserves)
@@ -276,8 +280,11 @@ fn Show.act(edit self, action: Action, students: Map<Student, TestClient>) {
     }
     :add(student, after) => {
       place: Placement = if after is some(neighbor) { :after(neighbor) } else { :only_gap }
-      addition = Addition { student, place }
-      @follow(@post("additions", json.encode(addition)), draft => changes.add(edit draft, addition))
+      body = json.object().put("student", student).put("place", place)
+      @follow(
+        @post("additions", body.finish()),
+        draft => changes.add(edit draft, student, [place; 3]),
+      )
     }
     :remove_auto(student) => {
       asked = AskedRemoval { student, repair: :auto }

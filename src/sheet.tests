@@ -1,4 +1,4 @@
-import ./changes { Removal }
+import ./changes
 import ./drill { Drill }
 import ./samples { ann, at, bo, cy, di, parade }
 
@@ -20,8 +20,7 @@ test "a sheet has a position for each formation" {
 
 test "a respaced spot is marked, and so is the longer move that leaves it" {
   var draft = parade()
-  except: Map<Name, changes.Repair> = Map.of_pairs([("Ballad", :respace)])
-  changes.remove(edit draft, Removal { student: bo, repair: :leave_gap, except })
+  changes.remove(edit draft, bo, [:leave_gap, :respace, :leave_gap])
   expect changes_for(cy, draft) == [[], [:at, :steps, :follows], [:steps]]
   expect changes_for(di, draft) == [[], [], []]
   expect mark(sheet_of(cy, parade()), sheet_of(cy, draft)).map(marked => marked.was?.at)
