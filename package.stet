@@ -8,5 +8,5 @@ limits src/main.stet
   // One file says which rows a statement can reach. Plain SQL can reach any (stet doc POSTGRES).
   only src/access may use server/tables
   only src/revisions may use src/access.revisions
-  only src/sheets may use src/access.names_of
+  only src/sheet_routes may use src/access.names_of
   nobody may use db.unchecked

@@ -69,8 +69,9 @@ Sheets is tables.OfMember {
   member_column = "student_id"
 }
 
-pub type Seen {}
-Seen is tables.Shared { name = "seen" }
+// The table is named after the route that makes a record.
+pub type Records {}
+Records is tables.Shared { name = "seen" }
 
 // ## What only staff can reach
 
@@ -90,9 +91,9 @@ pub fn sheets(staff: Staff<Text>) -> sql.Writable<Sheets, sql.Everyone> {
 
 // ## What students can read and write of their own, and staff of everyone's
 
-pub fn seen(user: MaybeStaff<Text>) -> sql.Writable<Seen, sql.Everyone> {
-  if user.staff is not none { return Seen.rows() }
-  Seen.rows().restrict_to("student_id = {account_id(user.caller.id)}")
+pub fn records(user: MaybeStaff<Text>) -> sql.Writable<Records, sql.Everyone> {
+  if user.staff is not none { return Records.rows() }
+  Records.rows().restrict_to("student_id = {account_id(user.caller.id)}")
 }
 
 // ## What students can read of their own, and staff of everyone's
@@ -119,7 +120,7 @@ pub fn visible_shows(user: MaybeStaff<Text>) -> sql.Rows<Shows> {
 data Named is Row { id: Int, name: Text, has_namesake: Bool }
 
 // A printed sheet names whom its student follows. A name that another student has too is given with
-// its account's id. package.stet lets only sheets.stet call this.
+// its account's id. package.stet lets only sheet_routes.stet call this.
 pub fn names_of(edit tx: Tx, ids: [Int]) -> Map<Int, Text> {
   everyone = Accounts.whole().shared()
   found = tx.all<Named>("""

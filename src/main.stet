@@ -10,17 +10,20 @@ import server/db { Db, Tx }
 import server/http
 import ./access { Role }
 import ./accounts
+import ./behind
 import ./casting
 import ./database
+import ./records
 import ./refusals
 import ./reserves
 import ./revisions
-import ./sheets
+import ./sheet_routes
 import ./shows
+import ./stored_sheets
 
 // A new route can't skip the test for a stale revision, or issue sheets without saving a drill.
 claim never uses revisions.save except [revisions.create, revisions.revise]
-claim never uses sheets.issue except [revisions.save]
+claim never uses stored_sheets.issue except [revisions.save]
 
 fn add_routes(edit router: http.Router<Text>) {
   accounts.add_routes(edit router)
@@ -32,7 +35,9 @@ fn add_routes(edit router: http.Router<Text>) {
     casting.add_routes(edit group)
   })
 
-  sheets.add_routes(edit router)
+  sheet_routes.add_routes(edit router)
+  records.add_routes(edit router)
+  behind.add_routes(edit router)
   router.health("/healthz", () => true)
 }
 

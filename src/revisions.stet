@@ -5,7 +5,7 @@ import format
 import json { Json }
 import sql { Row }
 import server/db { Page, Tx }
-import server/http { Staff }
+import server/http { MaybeStaff, Staff }
 import server/row
 import server/row_ids
 import ./access
@@ -14,10 +14,19 @@ import ./drill { Drill, Name, Student }
 import ./refusals
 import ./rules { Refusal, Sound }
 import ./sheet { Moved }
-import ./sheets
+import ./stored_sheets
 
 // `revision` is the number of the latest one.
 pub data Show is Json, Row { id: Int, title: Text, revision: Int }
+
+// Revision 0 stands for the time before the first.
+pub type RevisionNumber = Int where it >= 0
+
+pub fn Show.require_revision(self, number: Int) {
+  if number > @revision {
+    fail error.bad_request("the show is only at revision {@revision}")
+  }
+}
 
 pub type Kind = drawn | removal | substitution | addition
 pub Kind is Json
@@ -54,6 +63,11 @@ pub Outcome<C: Json> is row_ids.Searchable { skip chosen }
 
 pub fn find_show(edit tx: Tx, staff: Staff<Text>, id: Int) -> Show {
   error.found(tx.find<Show>(access.shows(staff), id))
+}
+
+// A student only finds a show in which they have a sheet.
+pub fn find_visible_show(edit tx: Tx, user: MaybeStaff<Text>, id: Int) -> Show {
+  error.found(tx.find<Show>(access.visible_shows(user), id))
 }
 
 // Changes to one show's drill or reserves take turns, by each taking this lock first.
@@ -154,7 +168,7 @@ fn save(edit tx: Tx, staff: Staff<Text>, show: Show, kind: Kind, sound: Sound) -
   // No drill is saved without its sheets.
   claim if succeeds {
     result.revision == show.revision + 1
-      and sheets.issue(_, _, show.id, result.revision, sound) returned result.revised_sheets
+      and stored_sheets.issue(_, _, show.id, result.revision, sound) returned result.revised_sheets
   }
 
   accounts.require_students(edit tx, staff, sound.drill.marchers)
@@ -170,6 +184,6 @@ fn save(edit tx: Tx, staff: Staff<Text>, show: Show, kind: Kind, sound: Sound) -
     delete from {access.reserves(staff)}
     where show_id = {show.id} and student_id = any({sound.drill.marchers})
     """)
-  revised_sheets = sheets.issue(edit tx, staff, show.id, number, sound)
+  revised_sheets = stored_sheets.issue(edit tx, staff, show.id, number, sound)
   Saved { show: show.id, revision: number, revised_sheets }
 }

@@ -41,7 +41,7 @@ data Show {
   id: Int,
   drills: List<Drill>,
   reserves: List<Student> = [],
-  seen: Map<Student, Int> = Map(),
+  records: Map<Student, Int> = Map(),
 }
 
 fn Show.latest(self) -> Drill { @drills[@drills.size - 1] }
@@ -75,10 +75,10 @@ fn Show.last_change(self, student: Student) -> Int? {
   none
 }
 
-// Returns the revision that the student knows. With no record it's that of their first sheet, or
+// Returns the revision in the student's record. With no record it's that of their first sheet, or
 // the one before if that's their only sheet.
-fn Show.known(self, student: Student) -> Int? {
-  if @seen.has(student) { return @seen[student] }
+fn Show.default_since(self, student: Student) -> Int? {
+  if @records.has(student) { return @records[student] }
   for revision in 1..=@drills.size {
     if @positions(student, revision).is_empty() { continue }
     return if @last_change(student) == revision { revision - 1 } else { revision }
@@ -89,7 +89,7 @@ fn Show.known(self, student: Student) -> Int? {
 
 fn Show.sheet(self, student: Student, asked: Int?) -> Sheet? {
   revision = try @last_change(student)
-  since = asked else try @known(student)
+  since = asked else try @default_since(student)
   earlier = @positions(student, since)
   current = @positions(student, @drills.size)
   Sheet {
@@ -133,7 +133,7 @@ fn Show.expect_sheet(self, client: TestClient, student: Student, since: Int?) {
 
 // A student who relearns only what's marked ends up marching the latest drill.
 fn Show.expect_nothing_missed(self, student: Student, page: Sheet) {
-  known = @positions(student, @known(student) else panic("they have a sheet"))
+  known = @positions(student, @default_since(student) else panic("they have a sheet"))
   var learned = Map.of(known, position => (position.formation, position))
   for was in page.dropped { _ = learned.swap_remove(was.formation) }
   for row in page.positions {
@@ -155,7 +155,7 @@ fn Show.expect_nothing_missed(self, student: Student, page: Sheet) {
 // Returns the student's entry, if they march and the drill isn't as it was at their record.
 fn Show.behind(self, student: Student) -> (Int, Int, Int)? {
   if not @latest().marchers.has(student) { return none }
-  since = @seen.get(student) else 0
+  since = @records.get(student) else 0
   (known, current) = (@positions(student, since), @positions(student, @drills.size))
   if known == current { return none }
 
@@ -167,8 +167,8 @@ fn Show.behind(self, student: Student) -> (Int, Int, Int)? {
 fn Show.expect_rest_are_ready(self, list: Reply) {
   listed = List.filled_by(list.int_at("behind.size"), i => list.int_at("behind.{i}.student"))
   for student in @latest().marchers.filter(id => not listed.has(id)) {
-    expect @seen.has(student)
-    expect @positions(student, @seen[student]) == @positions(student, @drills.size)
+    expect @records.has(student)
+    expect @positions(student, @records[student]) == @positions(student, @drills.size)
   }
 }
 
@@ -323,7 +323,7 @@ fn Show.act(edit self, action: Action, students: Map<Student, TestClient>) {
         expect status == 400
       } else {
         expect status == 204
-        @seen[student] = revision
+        @records[student] = revision
       }
     }
     :restart => {
