@@ -13,6 +13,7 @@ import ./accounts
 import ./behind
 import ./casting
 import ./database
+import ./queries
 import ./records
 import ./refusals
 import ./reserves
@@ -77,7 +78,7 @@ fn main() {
         request => access.sign_in(request, admin_token),
         refusals.respond,
         add_routes,
-        order: refusals.NoQueryOnWrites {},
+        order: queries.NoQueryOnWrites {},
       )
     }
   })

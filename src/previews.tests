@@ -9,7 +9,6 @@ import ./helpers {
   stored_drill, stored_rows, with_new_show, with_show,
 }
 import ./samples { ann, bo, cy, di, ed, formation, rank, ranks_then_pairs, with_ids }
-import ./sheet
 
 with scenarios
 
@@ -125,7 +124,7 @@ test "`moved` matches formations by name, and counts only spots" {
 
     draft.formations[0].name = "Renamed"
     draft.formations[1].lines[0].places = [di, bo, cy, ann]
-    expect json.decode<List<sheet.Moved>>(
+    expect json.decode<List<Moved>>(
       send(admin(), "drill", as_preview(redrawing(1, draft))).json_at("moved")
     ).map(entry => (entry.student, entry.formations)) == [(ann, 2), (bo, 1), (cy, 1), (di, 2)]
   })

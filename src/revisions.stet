@@ -11,9 +11,9 @@ import server/row_ids
 import ./access
 import ./accounts
 import ./drill { Drill, Name, Student }
+import ./previews { Moved }
 import ./refusals
 import ./rules { Refusal, Sound }
-import ./sheet { Moved }
 import ./stored_sheets
 
 // `revision` is the number of the latest one.
@@ -147,7 +147,7 @@ pub fn revise<T, C>(
   tx.rollback()
   (sound, chosen) = redraft(latest, make)
   saved = save(edit tx, staff, show, kind, sound)
-  moved = sheet.moved(latest, sound.drill)
+  moved = previews.moved(latest, sound.drill)
   Outcome {
     saved: format.Flat(Saved { ..saved, preview: true, drill: sound.drill, moved }),
     chosen,

@@ -10,9 +10,10 @@ import ./helpers {
   with_server,
 }
 import ./planning { AskedAddition, AskedRemoval }
+import ./previews { Moved }
 import ./rules
 import ./samples { ann, band, bo, cy, di, ed, flo, parade }
-import ./sheet { Change, Marked, Moved, Position, Sheet }
+import ./sheet { Change, Marked, Position, Sheet }
 
 with scenarios
 

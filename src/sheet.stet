@@ -1,6 +1,6 @@
 // A student's sheet lists their positions, and marks how those differ from an earlier sheet's.
 import json { Json }
-import ./drill { Counts, Drill, Follow, Formation, Name, Spot, Student }
+import ./drill { Counts, Follow, Formation, Name, Spot, Student }
 import ./field { Point, Steps }
 import ./rules { Sound }
 
@@ -172,25 +172,6 @@ pub fn revised(sound: Sound, latest: Map<Student, List<Position>>) -> Map<Studen
   }
 
   sheets
-}
-
-// `formations` is the number in which the student has a new or different spot.
-pub data Moved is Json { student: Student, formations: Int }
-
-// Returns those who have any spot to relearn, in order of id. Formations are matched by name.
-pub fn moved(before: Drill, after: Drill) -> List<Moved> {
-  var counts = Map<Student, Int>()
-  for formation in after.formations {
-    was = before.formations.first_where(earlier => earlier.name == formation.name)
-    known = Set.of(if was is some(earlier) { earlier.spots() } else { [] })
-    for spot in formation.spots() {
-      if not known.has(spot) { counts.increment(spot.student) }
-    }
-  }
-
-  counts
-    .map((student, formations) => Moved { student, formations })
-    .sorted_by(entry => entry.student)
 }
 
 // Each but `new` names a field of Position that has changed.
