@@ -91,8 +91,7 @@ pub fn distance(a: Point, b: Point) -> Steps {
   claim result >= 0 and result.units * result.units >= squared_distance(a, b)
   claim result == 0 or (result.units - 1) * (result.units - 1) < squared_distance(a, b)
 
-  (across, along) = (a.x.units - b.x.units, a.y.units - b.y.units)
-  square = across * across + along * along
+  square = square_between(a, b)
   root = square.isqrt()
   Steps.units(if root * root == square { root } else { root + 1 })
 }
@@ -101,18 +100,21 @@ pub fn distance(a: Point, b: Point) -> Steps {
 pub fn is_closer(a: Point, b: Point, limit: Steps) -> Bool {
   claim result == (squared_distance(a, b) < limit.units * limit.units)
 
-  (across, along) = (a.x.units - b.x.units, a.y.units - b.y.units)
-  across * across + along * along < limit.units * limit.units
+  square_between(a, b) < limit.units * limit.units
 }
 
 pub fn is_farther(a: Point, b: Point, limit: Steps) -> Bool {
   claim result == (squared_distance(a, b) > limit.units * limit.units)
 
-  (across, along) = (a.x.units - b.x.units, a.y.units - b.y.units)
-  across * across + along * along > limit.units * limit.units
+  square_between(a, b) > limit.units * limit.units
 }
 
-// Pythagoras, in hundredths of a step.
+fn square_between(a: Point, b: Point) -> Int {
+  (across, along) = (a.x.units - b.x.units, a.y.units - b.y.units)
+  across * across + along * along
+}
+
+// Pythagoras, in hundredths of a step. The claims use this, so it stays apart from the code's own.
 pub spec fn squared_distance(a: Point, b: Point) -> Int {
   (a.x.units - b.x.units) * (a.x.units - b.x.units)
     + (a.y.units - b.y.units) * (a.y.units - b.y.units)

@@ -273,10 +273,19 @@ fn long_move(
 ) -> Fault? {
   claim (result is none) == is_in_reach(from, to, counts, max_stride)
 
+  if can_reach(from, to, counts, max_stride) { return none }
   steps = field.distance(from, to)
-  allowed: Steps = max_stride * counts
-  if steps > allowed { :too_far(Move { student, from, to, steps, allowed }) } else { none }
+  :too_far(Move { student, from, to, steps, allowed: allowed_steps(counts, max_stride) })
 }
+
+// The one test of the stride rule. Choosing tries millions of moves, so it takes no square root.
+pub fn can_reach(from: Point, to: Point, counts: Counts, max_stride: Stride) -> Bool {
+  claim result == is_in_reach(from, to, counts, max_stride)
+
+  not field.is_farther(from, to, allowed_steps(counts, max_stride))
+}
+
+fn allowed_steps(counts: Counts, max_stride: Stride) -> Steps { max_stride * counts }
 
 // Says whether one more marcher can stand at `point`, among those who have `spots`.
 pub fn is_free(point: Point, spots: [Spot], min_spacing: Spacing?) -> Bool {
@@ -289,13 +298,6 @@ pub fn is_free(point: Point, spots: [Spot], min_spacing: Spacing?) -> Bool {
 
   // Only a point itself is closer than a hundredth of a step.
   spots.all(spot => not field.is_closer(spot.at, point, min_spacing else 0.01))
-}
-
-// This is for trying millions of moves, so it takes no square root.
-pub fn can_reach(from: Point, to: Point, counts: Counts, max_stride: Stride) -> Bool {
-  claim result == is_in_reach(from, to, counts, max_stride)
-
-  not field.is_farther(from, to, max_stride * counts)
 }
 
 // Returns each item that's the same as an earlier one.
