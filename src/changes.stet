@@ -106,10 +106,6 @@ pub fn add(edit draft: Drill, student: Student, placements: [Placement]) {
   claim if succeeds { draft.marchers == (old draft).marchers + [student] }
   claim if succeeds { keeps_plan(old draft, draft) }
   claim if succeeds {
-    every i, before in (old draft).formations { is_with(before, draft.formations[i], student) }
-  }
-
-  claim if succeeds {
     every i, before in (old draft).formations {
       is_placed(before, draft.formations[i], student, placements[i])
     }
@@ -124,11 +120,8 @@ pub fn add(edit draft: Drill, student: Student, placements: [Placement]) {
 }
 
 pub fn formation_with(formation: Formation, student: Student, placement: Placement) -> Formation {
-  claim if succeeds {
-    keeps_shape(formation, result) and is_with(formation, result, student)
-  }
-
   claim succeeds == has_place(formation, placement)
+  claim if succeeds { keeps_shape(formation, result) }
   claim if succeeds { is_placed(formation, result, student, placement) }
 
   (index, line) = match placement {
@@ -152,13 +145,10 @@ fn insert_beside(
   offset: Size,
 ) -> (Size, Line) {
   require offset <= 1
-  claim if succeeds {
-    result.0 < formation.lines.size and is_line_with(formation.lines[result.0], result.1, student)
-  }
-
   claim succeeds == formation.lines.any(line => line.places.has(neighbor))
   claim if succeeds {
-    is_inserted(formation.lines[result.0], result.1, student, neighbor, offset)
+    result.0 < formation.lines.size
+      and is_inserted(formation.lines[result.0], result.1, student, neighbor, offset)
   }
 
   index = formation.lines.find_where(line => line.places.has(neighbor))
@@ -166,25 +156,18 @@ fn insert_beside(
   line = formation.lines[index]
   var places = line.places.filter(place => place is not none)
   at = places.find(neighbor) else panic("the neighbor is in this line")
-  spec closed = places
-  prove closed.filter(place => place is some(id) and id != student) == others(line, student)
   places.insert(at + offset, student)
-  prove places.filter(place => place is some(id) and id != student)
-    == closed.filter(place => place is some(id) and id != student)
   (index, Line { ..line, places })
 }
 
 // Returns the index of the gap's line, and that line with the student in it. With no `point`, the
 // formation has to have just one gap. Where gaps lie on the same point, the first is filled.
 fn fill_gap(formation: Formation, student: Student, point: Point?) -> (Size, Line) {
-  claim if succeeds {
-    result.0 < formation.lines.size and is_line_with(formation.lines[result.0], result.1, student)
-  }
-
   claim succeeds
     == if point is some(at) { has_gap_at(formation, at) } else { gap_count(formation) == 1 }
   claim if succeeds {
-    is_filled(formation.lines[result.0], result.1, student, point)
+    result.0 < formation.lines.size
+      and is_filled(formation.lines[result.0], result.1, student, point)
   }
 
   if point is none and formation.lines.sum(line => line.places.count(place => place is none)) > 1 {
@@ -312,19 +295,6 @@ spec fn is_substituted(
     and every i, line in before.lines { is_swapped(line, after.lines[i], student, reserve) }
 }
 
-spec fn is_with(before: Formation, after: Formation, student: Student) -> Bool {
-  after.lines.size == before.lines.size and every i, line in before.lines {
-    after.lines[i] == line or is_line_with(line, after.lines[i], student)
-  }
-}
-
-spec fn is_line_with(before: Line, after: Line, student: Student) -> Bool {
-  after.from == before.from
-    and after.to == before.to
-    and after.places.has(student)
-    and others(after, student) == others(before, student)
-}
-
 // Just one line changes. The student is where `placement` says in it, and joins its chain.
 spec fn is_placed(
   before: Formation,
@@ -359,10 +329,13 @@ spec fn is_inserted(
   offset: Int,
 ) -> Bool {
   closed = before.places.filter(place => place is not none)
-  0 <= offset <= 1 and any at, holder in closed {
-    holder == neighbor
-      and after.places == closed[..at + offset] + [some(student)] + closed[at + offset..]
-  }
+  after.from == before.from
+    and after.to == before.to
+    and 0 <= offset <= 1
+    and any at, holder in closed {
+      holder == neighbor
+        and after.places == closed[..at + offset] + [some(student)] + closed[at + offset..]
+    }
 }
 
 // The student has a gap, which is at `point` if there is one. Every other place is as it was.
