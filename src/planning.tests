@@ -1,5 +1,5 @@
 // Compares what the service chooses with making every choice outright, and ranking the finished
-// drills by the preferences that README.md gives. The shows are small and tight, so that many
+// drills by the preferences that NOTES.md gives. The shows are small and tight, so that many
 // choices break a rule.
 import random { Rng }
 import ./drill { Line, Spacing }
