@@ -1,6 +1,6 @@
 // Scenes in which the service chooses.
 import server/scenarios { Reply }
-import ./drill { Counts, Drill, Formation, Line, Spacing, Student }
+import ./drill { Line, Spacing, Student }
 import ./field { Coordinate, Point }
 import ./helpers { add_account, admin, remove, remove_bo, stored_drill, with_new_show, with_show }
 import ./samples {
